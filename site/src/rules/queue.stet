@@ -1,0 +1,47 @@
+// The order in which a morning's vases arrive. A lineage is known by the antique that it starts
+// from, so a queue has an antique for each customer.
+import random { Rng }
+import ./antiques { Antique }
+
+// A copy comes back this many customers later, at the soonest.
+pub const soonest_return = 3
+
+// Each round brings every family once, along with one vase that never comes back.
+pub table Length | label: Str        | families: Size | rounds: Size {
+  short          | "A short morning" | 3              | 3
+  full           | "A full morning"  | 5              | 4
+}
+
+pub fn Length.customers(self) -> Int { (@families + 1) * @rounds }
+
+pub type Queue = List<Antique> where is_well_spaced(it)
+
+pub fn is_well_spaced(lineages: [Antique]) -> Bool {
+  every later in 0..lineages.size {
+    every earlier in 0..later {
+      lineages[earlier] != lineages[later] or later - earlier >= soonest_return
+    }
+  }
+}
+
+// About one shuffle in nine is well spaced, so this takes only a few tries.
+pub fn deal(length: Length, seed: Int) -> Queue {
+  var rng = random.new(seed)
+  loop {
+    lineages = shuffled_rounds(length, edit rng)
+    if is_well_spaced(lineages) { return lineages }
+  }
+}
+
+fn shuffled_rounds(length: Length, edit rng: Rng) -> List<Antique> {
+  chosen = rng.sample(Antique.all, length.families + length.rounds)
+  var lineages = List<Antique>()
+  for stray in chosen[length.families..] {
+    var round: List<Antique> = [stray]
+    round.extend(chosen[..length.families])
+    rng.shuffle(edit round)
+    lineages.append(round)
+  }
+
+  lineages
+}
