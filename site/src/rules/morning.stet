@@ -1,0 +1,102 @@
+// A morning at the stall: whose turn it is, what they show, and the copies made so far.
+import json { Json }
+import ./antiques { Antique }
+import ./queue { Length, Queue }
+import ./vase { Vase }
+
+// Turn 0 is the first customer's. A returning vase isn't stored again, but is looked up among the
+// copies, so there's no second version that could differ.
+pub type Morning {
+  pub readonly seed: u32,
+  pub readonly lineages: Queue,
+  pub readonly copies: List<Vase>,
+}
+  claim @copies.size <= @lineages.size
+  // The same lineage never appears twice in a row, nor with only one customer between.
+  claim every turn in 1..@lineages.size { @lineages[turn] != @lineages[turn - 1] }
+  claim every turn in 2..@lineages.size { @lineages[turn] != @lineages[turn - 2] }
+
+pub Morning is Json
+
+pub fn Morning.new(seed: u32, take lineages: Queue) -> Morning {
+  Morning { seed, lineages, copies: [] }
+}
+
+pub fn Morning.deal(length: Length, seed: u32) -> Morning {
+  Morning(seed, queue.deal(length, seed))
+}
+
+pub fn Morning.customers(self) -> Size { @lineages.size }
+pub fn Morning.turn(self) -> Size { @copies.size }
+pub fn Morning.is_over(self) -> Bool { @turn() == @customers() }
+
+// The vase that a customer shows.
+pub fn Morning.shown_at(self, turn: Size) -> Vase {
+  require turn <= @copies.size and turn < @lineages.size
+
+  // A returning vase is exactly the latest copy in its lineage.
+  claim every earlier in 0..turn {
+    if @lineages[earlier] == @lineages[turn]
+        and not @lineages[earlier + 1..turn].has(@lineages[turn]) {
+      result == @copies[earlier]
+    }
+  }
+
+  claim if not @lineages[..turn].has(@lineages[turn]) { result == @lineages[turn].vase() }
+
+  lineage = @lineages[turn]
+  match @lineages[..turn].find_last_where(other => other == lineage) {
+    some(earlier) => @copies[earlier]
+    none => lineage.vase()
+  }
+}
+
+// Records the copy that was made for a turn. Returns false if that customer isn't the one at the
+// stall, as when another tab has served them already.
+pub fn Morning.hand_over(edit self, turn: Int, made: Vase) -> Bool {
+  claim result == (turn == old @copies.size and turn < old @lineages.size)
+  claim @copies == if result { old @copies + [made] } else { old @copies }
+  claim @lineages == old @lineages and @seed == old @seed
+
+  if turn != @turn() or @is_over() { return false }
+  @copies.push(made)
+  true
+}
+
+// One generation of a family.
+pub data Link { key turn: Size, shown: Vase, made: Vase }
+
+// A lineage that has come back at least once.
+pub data Family { key antique: Antique, links: List<Link> } where links.size >= 2
+
+pub fn Family.original(self) -> Vase { @links[0].shown }
+pub fn Family.last_copy(self) -> Vase { @links[@links.size - 1].made }
+
+// The original, and then each copy.
+pub fn Family.vases(self) -> List<Vase> { [@original()] + @links.map(link => link.made) }
+
+// The turns that have been played in a lineage.
+fn Morning.links_of(self, antique: Antique) -> List<Link> {
+  var links = List<Link>()
+  for turn, made in @copies {
+    if @lineages[turn] == antique { links.push(Link { turn, shown: @shown_at(turn), made }) }
+  }
+
+  links
+}
+
+// The families, in the order that they first arrived.
+pub fn Morning.families(self) -> List<Family> {
+  var families = List<Family>()
+  for antique in Set.of(@lineages) {
+    links = @links_of(antique)
+    if links.size >= 2 { families.push(Family { antique, links }) }
+  }
+
+  families
+}
+
+// The vases that were copied just once.
+pub fn Morning.strays(self) -> List<(Antique, Link)> {
+  @lineages.filter_map(antique => if @links_of(antique) is [link] { (antique, link) } else { none })
+}

@@ -1,0 +1,52 @@
+import ./vase { cylinder }
+
+// Each turn's copy can be told by its height.
+fn copy_for(turn: Int) -> Vase { cylinder(2000 + turn, 500) }
+
+fn played(lineages: Queue) -> Morning {
+  var morning = Morning(0, lineages)
+  for turn in 0..lineages.size { _ = morning.hand_over(turn, copy_for(turn)) }
+  morning
+}
+
+test "a customer shows the antique, or else the latest copy, even after a save" (
+  length: Length,
+  seed: u32,
+  made: [Vase; 24],
+) {
+  var morning = Morning.deal(length, seed)
+  var latest = Map.of(Antique.all, antique => (antique, antique.vase()))
+  for turn in 0..length.customers() {
+    lineage = morning.lineages[turn]
+    expect morning.shown_at(turn) == latest.get(lineage)
+    expect morning.hand_over(turn, made[turn])
+    latest[lineage] = made[turn]
+    if turn == 5 { morning = json.decode<Morning>(json.encode(morning)) }
+  }
+
+  expect morning.is_over()
+}
+
+test "a customer is served once, in turn, and nobody after noon" {
+  var morning = Morning(0, [:moon, :pear])
+  expect not morning.hand_over(1, copy_for(7))
+  expect morning.hand_over(0, copy_for(0))
+  expect not morning.hand_over(0, copy_for(8))
+  expect morning.hand_over(1, copy_for(1))
+  expect not morning.hand_over(2, copy_for(9))
+  expect morning.copies == [copy_for(0), copy_for(1)]
+}
+
+test "copies are sorted into families and strays" {
+  morning = played([:pear, :drum, :moon, :pear, :plum, :moon, :pear])
+  [pears, moons] = morning.families() else panic("there are two families")
+  expect pears.vases() == [Antique.pear.vase(), copy_for(0), copy_for(3), copy_for(6)]
+  expect moons.vases() == [Antique.moon.vase(), copy_for(2), copy_for(5)]
+  expect pears.last_copy() == copy_for(6)
+  expect morning.strays().map(((antique, link)) => (antique, link.turn)) == [(:drum, 1), (:plum, 4)]
+}
+
+test "a saved morning that repeats a lineage isn't read" {
+  expect json.try_decode<Morning>(`{"seed":1,"lineages":["moon","pear"],"copies":[]}`) is not none
+  expect json.try_decode<Morning>(`{"seed":1,"lineages":["moon","moon"],"copies":[]}`) is none
+}
