@@ -66,6 +66,11 @@ pub fn Morning.hand_over(edit self, turn: Int, made: Vase) -> Bool {
 // One generation of a family.
 pub data Link { key turn: Size, shown: Vase, made: Vase }
 
+// Each generation was copied from the one before it.
+spec fn is_unbroken(links: [Link]) -> Bool {
+  every i in 1..links.size { links[i].shown == links[i - 1].made }
+}
+
 // A lineage that has come back at least once.
 pub data Family { key antique: Antique, links: List<Link> } where links.size >= 2
 
@@ -77,8 +82,18 @@ pub fn Family.vases(self) -> List<Vase> { [@original()] + @links.map(link => lin
 
 // The turns that have been played in a lineage.
 fn Morning.links_of(self, antique: Antique) -> List<Link> {
+  claim is_unbroken(result)
+
   var links = List<Link>()
   for turn, made in @copies {
+    invariant is_unbroken(links)
+    invariant if links.last() is some(last) {
+      last.turn < turn
+        and @lineages[last.turn] == antique
+        and last.made == @copies[last.turn]
+        and every between in last.turn + 1..turn { @lineages[between] != antique }
+    }
+
     if @lineages[turn] == antique { links.push(Link { turn, shown: @shown_at(turn), made }) }
   }
 
@@ -87,6 +102,8 @@ fn Morning.links_of(self, antique: Antique) -> List<Link> {
 
 // The families, in the order that they first arrived.
 pub fn Morning.families(self) -> List<Family> {
+  claim every family in result { is_unbroken(family.links) }
+
   var families = List<Family>()
   for antique in Set.of(@lineages) {
     links = @links_of(antique)
