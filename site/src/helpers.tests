@@ -1,0 +1,20 @@
+import test_tabs { BrowserTab, css }
+import ./rules/clay { lump }
+import ./rules/vase { Vase }
+
+// Reads a vase back from the points that the right wall of its outline passes through.
+pub fn drawn_vase(tab: BrowserTab, selector: Str) -> Vase {
+  path = tab.attribute(css(selector), "d") else panic("{selector} has no outline")
+  (right_wall, _) = path.cut_text(" L ")
+  var vase = lump
+  for ring, curve in right_wall.split_text(" C ").list() {
+    (_, some(end)) = curve.cut_last(' ') else panic("a curve has an end")
+    (x, some(y)) = end.cut(',') else panic("a point has two numbers")
+    vase.radii[ring] = tenths(x)
+    if ring == 24 { vase.height = -tenths(y) }
+  }
+
+  vase
+}
+
+fn tenths(number: Str) -> Int { number.replace(".", "").to_int() else panic("not a number") }
