@@ -1,0 +1,74 @@
+import test_tabs { BrowserTab, css, open_tab }
+import ../helpers { drawn_vase }
+import ../rules/clay { lump }
+import ../rules/vase { Vase, cylinder }
+
+with test_tabs
+
+// The lump is 290 mm tall with a radius of 66 mm, so ring 12 is at y = -145.
+const wheel = "Clay on the wheel"
+
+fn at_the_wheel() -> BrowserTab { open_tab("/") }
+
+fn clay_in(tab: BrowserTab) -> Vase { drawn_vase(tab, ".wheel .body") }
+
+fn drag(tab: BrowserTab, from: (F64, F64), to: (F64, F64)) {
+  tab.point_at(wheel, from.0, from.1)
+  tab.pointer_down()
+  tab.point_at(wheel, to.0, to.1)
+  tab.pointer_up()
+}
+
+// The pointer lands on a screen's pixels, which are about a millimeter wide.
+fn is_near(length: Int, millimeters: Int) -> Bool { (length - millimeters * 10).abs() <= 10 }
+
+test "either wall can be pulled, and the knob sets the height" {
+  tab = at_the_wheel()
+  drag(tab, (66.0, -145.0), (120.0, -145.0))
+  expect is_near(clay_in(tab).radii[12], 120)
+  drag(tab, (-66.0, -290.0), (-30.0, -290.0))
+  expect is_near(clay_in(tab).radii[24], 30)
+  drag(tab, (0.0, -322.0), (0.0, -382.0))
+  expect is_near(clay_in(tab).height, 350)
+}
+
+test "the wall follows a trace" {
+  tab = at_the_wheel()
+  tab.click("Trace")
+  drag(tab, (-40.0, -290.0), (-140.0, 0.0))
+  radii = clay_in(tab).radii
+  expect is_near(radii[24], 40) and is_near(radii[12], 90) and is_near(radii[0], 140)
+}
+
+test "the keys shape the clay, and each step can be undone and redone" {
+  tab = at_the_wheel()
+  expect tab.is_focused(wheel) and tab.is_disabled("Undo")
+  tab.click("Fingertip")
+  for key in ["shift+up", "up", "right"] { tab.press_in(wheel, key) }
+  expect clay_in(tab).radii[10..17] == [660, 672, 697, 710, 697, 672, 660]
+  tab.click("Undo")
+  expect clay_in(tab) == cylinder(3000, 660)
+  tab.click("Redo")
+  tab.click("Smooth")
+  expect clay_in(tab).radii[13] == 703
+}
+
+test "a click or a passing pointer leaves the clay alone" {
+  tab = at_the_wheel()
+  drag(tab, (20.0, -100.0), (20.0, -100.0))
+  tab.point_at(wheel, 140.0, -200.0)
+  expect clay_in(tab) == lump and tab.is_disabled("Undo")
+}
+
+test "a second finger is ignored, and an interrupted touch is taken back" {
+  tab = at_the_wheel()
+  tab.finger_down(wheel, 66.0, -145.0)
+  tab.finger_down(wheel, -66.0, -20.0, finger: 2)
+  tab.finger_move(wheel, -140.0, -20.0, finger: 2)
+  tab.finger_up(finger: 2)
+  expect clay_in(tab) == lump
+  tab.finger_move(wheel, 110.0, -145.0)
+  expect is_near(clay_in(tab).radii[12], 110)
+  tab.cancel_touch()
+  expect clay_in(tab) == lump
+}
