@@ -12,6 +12,7 @@
   --teal: #176a70;
   --wood: #a9703f;
   --dark-wood: #744522;
+  --card-shadow: 0 0.6rem 1.6rem -0.4rem #4a2a1450;
   --font-heading: "Iowan Old Style", "Palatino Linotype", Palatino, Georgia, serif;
   --font-size: 16px;
   --radius: 0.6rem;
@@ -19,6 +20,14 @@
 
 body { background: var(--linen); color: var(--ink) }
 h1, h2, h3 { letter-spacing: -0.01em; text-wrap: balance }
+
+.eyebrow { margin: 0; color: var(--rust); font-size: 0.75rem; font-weight: 700; letter-spacing: 0.1em; text-transform: uppercase }
+
+.counter {
+  border-top: 1.3rem solid #c58d55;
+  background: repeating-linear-gradient(90deg, var(--wood) 0 7rem, #8b5a30 0 7.15rem, #a06938 0 14rem, #8b5a30 0 14.15rem);
+  box-shadow: inset 0 0.7rem 0.6rem -0.3rem #3a1d0a70;
+}
 
 @media (prefers-reduced-motion: reduce) {
   *, ::before, ::after { animation: none !important; transition: none !important }

@@ -1,6 +1,35 @@
-import ./market/tools { Tools }
-import ./market/wheel { Wheel }
+import widgets/dialog
+import widgets/shortcuts { Command }
+import ./game
+import ./market/potter
+import ./market/stall { Stall }
+import ./market/welcome { Welcome }
+
+type Shortcut = undo | redo
+
+const wheel_shortcuts: List<Command<Shortcut>> = [
+  Command { id: :undo, label: "Undo", keys: "mod+z" },
+  Command { id: :redo, label: "Redo", keys: "mod+shift+z" },
+]
+
+var listener = shortcuts.Listener()
+
+fn press_key(event: KeyEvent) {
+  if game.phase != :shaping { return }
+
+  match @listener.press(event, wheel_shortcuts) else return {
+    :undo => potter.step_back()
+    :redo => potter.step_forward()
+  }
+}
 
 view Page() {
-  <main class="light" style.width="24rem"><Wheel/><Tools/></main>
+  <div class="light" on.keydown={press_key(event)}>
+    match game.today {
+      none => <Welcome/>
+      some(morning) if game.turn < morning.customers() => <Stall morning={morning}/>
+      some(_) => <h1>"It's noon."</h1>
+    }
+    <dialog.ConfirmDialog/>
+  </div>
 }

@@ -1,4 +1,4 @@
-import test_tabs { BrowserTab, css }
+import test_tabs { BrowserTab, css, wait }
 import ./rules/clay { lump }
 import ./rules/vase { Vase }
 
@@ -18,3 +18,20 @@ pub fn drawn_vase(tab: BrowserTab, selector: Str) -> Vase {
 }
 
 fn tenths(number: Str) -> Int { number.replace(".", "").to_int() else panic("not a number") }
+
+// Looks at the customer's vase until it's covered again, and returns what was seen.
+pub fn take_a_look(tab: BrowserTab) -> ignorable Vase {
+  tab.click("Show me")
+  seen = drawn_vase(tab, ".stand .body")
+  wait(3s)
+  seen
+}
+
+// Shapes the clay by these keys, hands it over, and returns it as it was on the wheel.
+pub fn make_copy(tab: BrowserTab, keys: [Str]) -> ignorable Vase {
+  for key in keys { tab.press_in("Clay on the wheel", key) }
+  made = drawn_vase(tab, ".wheel .body")
+  tab.click("Hand it over")
+  wait(2s)
+  made
+}

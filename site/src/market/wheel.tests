@@ -1,5 +1,5 @@
 import test_tabs { BrowserTab, css, open_tab }
-import ../helpers { drawn_vase }
+import ../helpers { drawn_vase, take_a_look }
 import ../rules/clay { lump }
 import ../rules/vase { Vase, cylinder }
 
@@ -8,7 +8,12 @@ with test_tabs
 // The lump is 290 mm tall with a radius of 66 mm, so ring 12 is at y = -145.
 const wheel = "Clay on the wheel"
 
-fn at_the_wheel() -> BrowserTab { open_tab("/") }
+fn at_the_wheel() -> BrowserTab {
+  tab = open_tab("/")
+  tab.click("Open the stall")
+  take_a_look(tab)
+  tab
+}
 
 fn clay_in(tab: BrowserTab) -> Vase { drawn_vase(tab, ".wheel .body") }
 
@@ -49,6 +54,9 @@ test "the keys shape the clay, and each step can be undone and redone" {
   tab.click("Undo")
   expect clay_in(tab) == cylinder(3000, 660)
   tab.click("Redo")
+  tab.press_in(wheel, "ctrl+z")
+  expect clay_in(tab) == cylinder(3000, 660)
+  tab.press("ctrl+shift+z")
   tab.click("Smooth")
   expect clay_in(tab).radii[13] == 703
 }

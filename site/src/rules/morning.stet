@@ -30,6 +30,14 @@ pub fn Morning.customers(self) -> Size { @lineages.size }
 pub fn Morning.turn(self) -> Size { @copies.size }
 pub fn Morning.is_over(self) -> Bool { @turn() == @customers() }
 
+// The stall opens at eight, and its customers are evenly spread until noon.
+pub fn Morning.time_at(self, turn: Size) -> Text {
+  require turn < @lineages.size
+
+  minutes = 4 * 60 * turn / @customers()
+  "{8 + minutes / 60}:{(minutes % 60).zero_pad(2)}"
+}
+
 // The vase that a customer shows.
 pub fn Morning.shown_at(self, turn: Size) -> Vase {
   require turn <= @copies.size and turn < @lineages.size

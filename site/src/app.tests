@@ -1,0 +1,90 @@
+import test_tabs { BrowserTab, css, open_blank_tab, open_tab, wait }
+import ./helpers { drawn_vase, make_copy, take_a_look }
+import ./rules/antiques { Antique }
+import ./rules/clay { lump }
+
+with test_tabs
+
+fn open_saved(saved: Str) -> BrowserTab {
+  tab = open_blank_tab()
+  tab.store(:local, "morning", saved)
+  tab.visit("/")
+  tab
+}
+
+// The first customer's pear comes back with the fourth.
+fn open_small_morning() -> BrowserTab {
+  open_saved(`{"morning":{"seed":0,"lineages":["pear","moon","drum","pear"],"copies":[]}}`)
+}
+
+fn progress(tab: BrowserTab) -> Text { tab.texts(css(".progress")).join("") }
+
+test "a morning is as long as was chosen" {
+  tab = open_tab("/")
+  tab.click(css("button", showing: "A full morning"))
+  tab.click("Open the stall")
+  expect progress(tab) == "8:00 Customer 1 of 24"
+}
+
+test "a vase is in the page for three seconds, and neither before nor after" {
+  tab = open_small_morning()
+  expect tab.count(css(".stage .body")) == 0
+  tab.click("Show me")
+  wait(2.8s)
+  expect drawn_vase(tab, ".stage .body") == Antique.pear.vase()
+  wait(0.2s)
+  expect drawn_vase(tab, ".stage .body") == lump
+  expect tab.is_disabled("Hand it over") and not tab.is_visible("Show me")
+}
+
+test "a copy comes back exactly as it left the wheel, even after a reload" {
+  tab = open_small_morning()
+  take_a_look(tab)
+  made = make_copy(tab, ["right", "up", "up", "left", "left", "shift+up"])
+  for antique in [Antique.moon, Antique.drum] {
+    expect take_a_look(tab) == antique.vase()
+    expect drawn_vase(tab, ".wheel .body") == lump and tab.is_disabled("Undo")
+    make_copy(tab, ["left"])
+  }
+
+  tab.reload()
+  expect progress(tab) == "11:00 Customer 4 of 4"
+  expect take_a_look(tab) == made
+}
+
+test "starting over asks first, and cuts short a look that's under way" {
+  tab = open_small_morning()
+  tab.click("Start over")
+  tab.click("Cancel")
+  tab.click("Show me")
+  tab.click("Start over")
+  tab.click("Close it")
+  tab.click("Open the stall")
+  wait(5s)
+  expect progress(tab) == "8:00 Customer 1 of 12" and tab.is_visible("Show me")
+}
+
+test "when two tabs work for one customer, the slower moves on to the next" {
+  first = open_small_morning()
+  second = open_tab("/")
+  take_a_look(first)
+  take_a_look(second)
+  make_copy(first, ["left"])
+  expect progress(second) == "9:00 Customer 2 of 4"
+  expect take_a_look(second) == Antique.moon.vase()
+}
+
+test "the morning goes on when nothing more can be saved" {
+  tab = open_small_morning()
+  tab.set_storage_full(true)
+  for _ in 0..2 {
+    take_a_look(tab)
+    make_copy(tab, ["left"])
+  }
+
+  expect progress(tab) == "10:00 Customer 3 of 4"
+}
+
+test "a damaged save leads to the first screen" {
+  expect open_saved(`{"morning":{"seed":`).is_visible("Open the stall")
+}

@@ -1,0 +1,84 @@
+// The stall during the morning, with one customer at it.
+import icons { Icon }
+import widgets/dialog
+import ../drawing/pot { Pot, glaze_at }
+import ../game
+import ../rules/morning { Morning }
+import ./potter
+import ./stand { Stand }
+import ./tools { Tools }
+import ./wheel { Wheel, WheelHead, frame }
+
+pub view Stall(morning: Morning) {
+  <main class="stall">
+    <header>
+      <h1>"The Vase You Remember"</h1>
+      <p class="progress">
+        <b>{morning.time_at(game.turn)}</b>
+        " Customer {game.turn + 1} of {morning.customers()}"
+      </p>
+      <button class="plain" on.click={ask_to_start_over()}>"Start over"</button>
+    </header>
+    <div class="stage"><div><Stage morning={morning}/></div></div>
+    <div class="counter"></div>
+    <section class="panel" aria-label="What to do"><Panel/></section>
+  </main>
+}
+
+action ask_to_start_over() {
+  skip if running
+
+  detail = "The vases that you've made this morning will be lost."
+  if await dialog.confirm(
+    "Close the stall early?",
+    detail: detail,
+    accept: "Close it",
+    is_destructive: true,
+  ) {
+    game.close_stall()
+  }
+}
+
+view Stage(morning: Morning) {
+  match game.phase {
+    :asking | :showing => {
+      vase = if game.phase == :showing { some(morning.shown_at(game.turn)) } else { none }
+      <Stand vase={vase} glaze={glaze_at(game.turn)}/>
+    }
+    :shaping => <Wheel/>
+    :thanking => <svg class="finished" viewBox={frame} role="img" aria-label="Your copy">
+      <WheelHead/>
+      <g class="sold"><Pot vase={potter.shape} glaze={:wet_clay}/></g>
+    </svg>
+  }
+}
+
+view Panel() {
+  match game.phase {
+    :asking => {
+      <h2>"Ready to look?"</h2>
+      <p>
+        "The cloth comes off for {game.glimpse.ms() / 1000} seconds. After that, it's all from memory."
+      </p>
+      <button class="primary" autofocus on.click={game.look()}>
+        <Icon name={icons.eye}/>"Show me"
+      </button>
+    }
+    :showing => {
+      <h2>"Look closely…"</h2>
+      <p>"How tall is it? Where does it swell, and where does it narrow?"</p>
+      <div class="fuse"><div style.animation-duration="{game.glimpse.ms()}ms"></div></div>
+    }
+    :shaping => {
+      <h2 class="roomy-only">"Now make it"</h2>
+      <Tools/>
+      <button class="primary" disabled={potter.is_untouched} on.click={game.hand_over()}>
+        "Hand it over"
+      </button>
+    }
+    :thanking => {
+      <h2>"Sold!"</h2>
+      <p>"It's off to be fired and glazed."</p>
+    }
+  }
+}

@@ -1,0 +1,46 @@
+// The first screen. It mustn't let on that the player's copies will come back.
+import ../drawing/pot { Pot, glaze_at }
+import ../game
+import ../rules/antiques { Antique }
+import ../rules/queue { Length }
+
+// The vases on the counter, and where each one stands.
+const wares: List<(Antique, Int)> = [
+  (:amphora, 0), (:gourd, -245), (:bottle, 245), (:moon, 530), (:plum, -490), (:trumpet, 790),
+  (:krater, -770), (:pagoda, -1030), (:pear, 1020),
+]
+
+pub view Welcome() {
+  var length = Length.short
+
+  <main class="welcome">
+    <form on.submit={game.open_stall(@length)}>
+      <p class="eyebrow">"Saturday flea market · Eight till noon"</p>
+      <h1>"The Vase You Remember"</h1>
+      <p class="pitch">
+        "Each customer shows you a vase for a moment, and wants one just like it. "
+        "Pull the clay into the shape you remember. At noon, see how you did."
+      </p>
+      <div class="lengths" role="group" aria-label="Length of the morning">
+        for choice in Length.all {
+          <button
+            type="button"
+            class="plain"
+            aria-pressed={choice == @length}
+            on.click={@length = choice}
+          >
+            <b>{choice.label}</b>
+            <small>"{choice.customers()} customers"</small>
+          </button>
+        }
+      </div>
+      <button class="primary" autofocus>"Open the stall"</button>
+    </form>
+    <svg viewBox="-1200 -400 2400 410" preserveAspectRatio="xMidYMax meet" aria-hidden="true">
+      for i, ware in wares key i {
+        <g transform="translate({ware.1} 0)"><Pot vase={ware.0.vase()} glaze={glaze_at(i)}/></g>
+      }
+    </svg>
+    <div class="counter"></div>
+  </main>
+}
