@@ -18,8 +18,8 @@
   --radius: 0.6rem;
 }
 
-body { background: var(--linen); color: var(--ink) }
-h1, h2, h3 { letter-spacing: -0.01em; text-wrap: balance }
+body, .light { background: var(--linen); color: var(--ink) }
+h1, h2, h3 { font-family: var(--font-heading); letter-spacing: -0.01em; text-wrap: balance }
 
 .eyebrow { margin: 0; color: var(--rust); font-size: 0.75rem; font-weight: 700; letter-spacing: 0.1em; text-transform: uppercase }
 

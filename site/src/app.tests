@@ -52,6 +52,18 @@ test "a copy comes back exactly as it left the wheel, even after a reload" {
   expect take_a_look(tab) == made
 }
 
+test "a customer asks, says thanks, and makes way for the next" {
+  tab = open_small_morning()
+  expect tab.texts(css(".speech"))
+    == ["My sister has her eye on this one. Could you make one just like it?"]
+  take_a_look(tab)
+  tab.press("left")
+  tab.double_click("Hand it over")
+  expect tab.is_visible("Oh, that's the very one!") and progress(tab) == "8:00 Customer 1 of 4"
+  wait(2s)
+  expect tab.has_text(css(".speech"), "mantelpiece") and progress(tab) == "9:00 Customer 2 of 4"
+}
+
 test "starting over asks first, and cuts short a look that's under way" {
   tab = open_small_morning()
   tab.click("Start over")

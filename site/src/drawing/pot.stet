@@ -28,7 +28,7 @@ pub fn glaze_at(turn: Size) -> Glaze {
 pub view Pot(vase: Vase, glaze: Glaze) {
   <g class="pot">
     <ellipse cx="5" rx={x_of(vase, 0) + 14.0} ry="5" fill="#2b160a" opacity="0.28"/>
-    <path class="body" d={outline(vase)} fill={glaze.body}/>
+    <path class="body" d={outline(vase)} fill={glaze.body} stroke="#2b160a" stroke-opacity="0.25"/>
     <g fill={glaze.trim}><Decoration vase={vase} pattern={glaze.pattern}/></g>
     <Light vase={vase}/>
     <g transform="translate(0 {y_of(vase, lip)})">

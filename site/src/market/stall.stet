@@ -2,11 +2,14 @@
 import icons { Icon }
 import widgets/dialog
 import ../drawing/pot { Pot, glaze_at }
+import ../drawing/scenery { Scenery }
 import ../game
 import ../rules/morning { Morning }
+import ./customers { customer_at }
 import ./potter
 import ./stand { Stand }
 import ./tools { Tools }
+import ./visitor { Visitor }
 import ./wheel { Wheel, WheelHead, frame }
 
 pub view Stall(morning: Morning) {
@@ -19,6 +22,8 @@ pub view Stall(morning: Morning) {
       </p>
       <button class="plain" on.click={ask_to_start_over()}>"Start over"</button>
     </header>
+    <Scenery progress={F64(game.turn) / F64(morning.customers())}/>
+    <Visitor customer={customer_at(morning.seed, game.turn)} is_served={game.phase == :thanking}/>
     <div class="stage"><div><Stage morning={morning}/></div></div>
     <div class="counter"></div>
     <section class="panel" aria-label="What to do"><Panel/></section>

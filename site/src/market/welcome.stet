@@ -1,5 +1,6 @@
 // The first screen. It mustn't let on that the player's copies will come back.
 import ../drawing/pot { Pot, glaze_at }
+import ../drawing/scenery { Scenery }
 import ../game
 import ../rules/antiques { Antique }
 import ../rules/queue { Length }
@@ -14,6 +15,7 @@ pub view Welcome() {
   var length = Length.short
 
   <main class="welcome">
+    <Scenery progress={0.0}/>
     <form on.submit={game.open_stall(@length)}>
       <p class="eyebrow">"Saturday flea market · Eight till noon"</p>
       <h1>"The Vase You Remember"</h1>
