@@ -1,0 +1,94 @@
+// What can be measured about one vase.
+import ./vase { Ring, Vase, centimeter, lip, millimeter }
+
+pub type Unit = length | percent | count
+
+// A change that's smaller than a measure's `least_change` is put down to an unsteady hand.
+pub table Measure | label: Str | unit: Unit | least_change: Int {
+  neck            | "Neck"     | :length    | 20 * millimeter
+  bumps           | "Bumps"    | :count     | 1
+  height          | "Height"   | :length    | 15 * millimeter
+  belly           | "Belly"    | :length    | centimeter
+  mouth           | "Mouth"    | :length    | centimeter
+  foot            | "Foot"     | :length    | centimeter
+  balance         | "Balance"  | :percent   | 3
+}
+
+// Lengths are to the nearest millimeter, so that the figures on a shelf add up as they're printed.
+pub fn Measure.of(self, vase: Vase) -> Int {
+  exact = match self {
+    :neck => neck_of(vase).map(((bottom, top)) => vase.level_of(top - bottom)) else 0
+    :bumps => bumps_of(vase).size
+    :height => vase.height
+    :belly => 2 * vase.radii[belly_of(vase)]
+    :mouth => 2 * vase.radii[lip]
+    :foot => 2 * vase.radii[0]
+    :balance => balance_of(vase)
+  }
+
+  if @unit == :length { rounded_quotient(exact, millimeter) * millimeter } else { exact }
+}
+
+const least_bump = 4 * millimeter
+
+// The rings at which the wall has swelled out and then turns back in, from the foot up.
+pub fn bumps_of(vase: Vase) -> List<Ring> {
+  var bumps = List<Ring>()
+  var hollow = vase.radii[0]
+  var crest: Ring? = none
+  for ring, radius in vase.radii {
+    match crest {
+      none if radius >= hollow + least_bump => crest = ring
+      none => hollow = min(hollow, radius)
+      some(widest) if radius > vase.radii[widest] => crest = ring
+      some(widest) if radius <= vase.radii[widest] - least_bump => {
+        bumps.push(widest)
+        (crest, hollow) = (none, radius)
+      }
+      some(_) => {}
+    }
+  }
+
+  bumps
+}
+
+// The widest bump. Without one it's the widest ring of the lower half, as a flared lip is no belly.
+pub fn belly_of(vase: Vase) -> Ring {
+  if bumps_of(vase).max_by(ring => vase.radii[ring]) is some(ring) { return ring }
+
+  var widest: Ring = lip / 2
+  for ring in reverse 0..lip / 2 {
+    if vase.radii[ring] > vase.radii[widest] { widest = ring }
+  }
+
+  widest
+}
+
+// The ends of the longest stretch above the belly that's at most three fifths as wide.
+pub fn neck_of(vase: Vase) -> (Ring, Ring)? {
+  belly = belly_of(vase)
+  var stretches = List<(Ring, Ring)>()
+  var bottom = belly + 1
+  for ring in belly + 1..=lip {
+    if 5 * vase.radii[ring] > 3 * vase.radii[belly] {
+      bottom = ring + 1
+    } else if ring > bottom {
+      stretches.push((bottom, ring))
+    }
+  }
+
+  stretches.max_by(stretch => stretch.1 - stretch.0)
+}
+
+// How high the middle of the silhouette's area is, as a percentage of the height.
+fn balance_of(vase: Vase) -> Int {
+  var moment = 0
+  for ring, radius in vase.radii { moment += ring * radius }
+
+  rounded_quotient(100 * moment, lip * vase.radii.sum(radius => Int(radius)))
+}
+
+// Halves are rounded away from zero.
+pub fn rounded_quotient(total: Int, parts: Int) -> Int {
+  (2 * total + (if total < 0 { -parts } else { parts })) / (2 * parts)
+}
