@@ -59,7 +59,7 @@ pub fn step_forward() {
   if not @is_stroking { @history.redo(edit @settled) }
 }
 
-fn settle(take next: Vase) {
+fn settle(next: Vase) {
   @stroke = none
-  @history.change(edit @settled, it => it = copy next)
+  @history.change(edit @settled, it => it = next)
 }
