@@ -23,6 +23,9 @@ h1, h2, h3 { font-family: var(--font-heading); letter-spacing: -0.01em; text-wra
 
 .eyebrow { margin: 0; color: var(--rust); font-size: 0.75rem; font-weight: 700; letter-spacing: 0.1em; text-transform: uppercase }
 
+.way-up { --way: var(--rust) }
+.way-down { --way: var(--teal) }
+
 .counter {
   border-top: 1.3rem solid #c58d55;
   background: repeating-linear-gradient(90deg, var(--wood) 0 7rem, #8b5a30 0 7.15rem, #a06938 0 14rem, #8b5a30 0 14.15rem);

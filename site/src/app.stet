@@ -4,6 +4,7 @@ import ./game
 import ./market/potter
 import ./market/stall { Stall }
 import ./market/welcome { Welcome }
+import ./noon/noon { Noon }
 
 type Shortcut = undo | redo
 
@@ -28,7 +29,7 @@ view Page() {
     match game.today {
       none => <Welcome/>
       some(morning) if game.turn < morning.customers() => <Stall morning={morning}/>
-      some(_) => <h1>"It's noon."</h1>
+      some(morning) => <Noon morning={morning}/>
     }
     <dialog.ConfirmDialog/>
   </div>

@@ -1,16 +1,9 @@
-import test_tabs { BrowserTab, css, open_blank_tab, open_tab, wait }
-import ./helpers { drawn_vase, make_copy, take_a_look }
+import test_tabs { BrowserTab, css, open_tab, wait }
+import ./helpers { drawn_vase, make_copy, open_saved, take_a_look }
 import ./rules/antiques { Antique }
 import ./rules/clay { lump }
 
 with test_tabs
-
-fn open_saved(saved: Str) -> BrowserTab {
-  tab = open_blank_tab()
-  tab.store(:local, "morning", saved)
-  tab.visit("/")
-  tab
-}
 
 // The first customer's pear comes back with the fourth.
 fn open_small_morning() -> BrowserTab {
@@ -70,7 +63,7 @@ test "starting over asks first, and cuts short a look that's under way" {
   tab.click("Cancel")
   tab.click("Show me")
   tab.click("Start over")
-  tab.click("Close it")
+  tab.click("Clear it")
   tab.click("Open the stall")
   wait(5s)
   expect progress(tab) == "8:00 Customer 1 of 12" and tab.is_visible("Show me")

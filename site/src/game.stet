@@ -1,6 +1,7 @@
 // The morning that's being played, and how far the present customer's visit has got.
 import json { Json }
 import storage
+import widgets/dialog
 import ./market/potter
 import ./rules/morning { Morning }
 import ./rules/queue { Length }
@@ -27,9 +28,19 @@ pub fn open_stall(length: Length) {
   @saved.set(Saved { morning: Morning.deal(length, u32.wrap(Random.below(1 << 32))) })
 }
 
-pub fn close_stall() {
-  start_visit()
-  @saved.set(Saved {})
+pub action ask_to_start_over() {
+  skip if running
+
+  detail = "The vases that you've made this morning will be lost."
+  if await dialog.confirm(
+    "Clear the stall?",
+    detail: detail,
+    accept: "Clear it",
+    is_destructive: true,
+  ) {
+    start_visit()
+    @saved.set(Saved {})
+  }
 }
 
 fn start_visit() {

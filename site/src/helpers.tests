@@ -1,4 +1,4 @@
-import test_tabs { BrowserTab, css, wait }
+import test_tabs { BrowserTab, css, open_blank_tab, wait }
 import ./rules/clay { lump }
 import ./rules/vase { Vase }
 
@@ -34,4 +34,11 @@ pub fn make_copy(tab: BrowserTab, keys: [Str]) -> ignorable Vase {
   tab.click("Hand it over")
   wait(2s)
   made
+}
+
+pub fn open_saved(saved: Str) -> BrowserTab {
+  tab = open_blank_tab()
+  tab.store(:local, "morning", saved)
+  tab.visit("/")
+  tab
 }

@@ -1,6 +1,5 @@
 // The stall during the morning, with one customer at it.
 import icons { Icon }
-import widgets/dialog
 import ../drawing/pot { Pot, glaze_at }
 import ../drawing/scenery { Scenery }
 import ../game
@@ -20,7 +19,7 @@ pub view Stall(morning: Morning) {
         <b>{morning.time_at(game.turn)}</b>
         " Customer {game.turn + 1} of {morning.customers()}"
       </p>
-      <button class="plain" on.click={ask_to_start_over()}>"Start over"</button>
+      <button class="plain" on.click={game.ask_to_start_over()}>"Start over"</button>
     </header>
     <Scenery progress={F64(game.turn) / F64(morning.customers())}/>
     <Visitor customer={customer_at(morning.seed, game.turn)} is_served={game.phase == :thanking}/>
@@ -28,20 +27,6 @@ pub view Stall(morning: Morning) {
     <div class="counter"></div>
     <section class="panel" aria-label="What to do"><Panel/></section>
   </main>
-}
-
-action ask_to_start_over() {
-  skip if running
-
-  detail = "The vases that you've made this morning will be lost."
-  if await dialog.confirm(
-    "Close the stall early?",
-    detail: detail,
-    accept: "Close it",
-    is_destructive: true,
-  ) {
-    game.close_stall()
-  }
 }
 
 view Stage(morning: Morning) {

@@ -1,0 +1,31 @@
+// The last screen, where the secret comes out.
+import ../game
+import ../rules/measures { Measure }
+import ../rules/morning { Morning }
+import ./shelves { Shelves }
+
+pub view Noon(morning: Morning) {
+  live families = morning.families()
+  live returns = @families.sum(family => family.links.size - 1)
+  var measure = Measure.neck
+
+  <main class="noon">
+    <header>
+      <p class="eyebrow">"12:00 · The stall is closed"</p>
+      <h1 tabindex="-1" autofocus>"You've been copying yourself."</h1>
+      <p class="secret">
+        "{@returns} of the {morning.customers()} vases that you were shown were your own. "
+        "Each came back with a coat of glaze, in exactly the shape that you gave it."
+      </p>
+    </header>
+    <section id="shelves">
+      <h2>"The family trees"</h2>
+      <p>"Each vase is your memory of the one to its left, whose outline is dashed over it."</p>
+      <Shelves morning={morning} measure={edit @measure}/>
+    </section>
+    <footer>
+      <p>"Now pass it to a friend, and don't tell them."</p>
+      <button class="primary" on.click={game.ask_to_start_over()}>"Start another morning"</button>
+    </footer>
+  </main>
+}

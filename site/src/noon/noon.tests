@@ -1,0 +1,68 @@
+import json
+import test_tabs { BrowserTab, css, open_tab, role }
+import ../helpers { drawn_vase, make_copy, open_saved, take_a_look }
+import ../rules/antiques { Antique }
+import ../rules/vase { Vase, cylinder }
+
+with test_tabs
+
+// Every copy is a cylinder, so its figures are easy to work out. In millimeters, the originals are:
+//   pear    300 tall, mouth 112, foot 100, belly 200, 1 bump
+//   moon    240 tall, mouth 124, foot 104, belly 269, 1 bump
+//   pagoda  380 tall, mouth  80, foot 124, belly 201, 3 bumps
+fn open_noon() -> BrowserTab {
+  var morning = Morning(0, [:pear, :moon, :drum, :pagoda, :pear, :plum, :moon, :pagoda])
+  sizes = [(320, 70), (250, 90), (200, 30), (370, 40), (340, 57), (210, 30), (300, 72), (380, 30)]
+  for turn, size in sizes {
+    _ = morning.hand_over(turn, cylinder(size.0 * 10, size.1 * 10))
+  }
+
+  open_saved("\{\"morning\":{json.encode(morning)}}")
+}
+
+test "each shelf has a family in order, with each copy's parent dashed over it" {
+  tab = open_noon()
+  expect tab.has_text(css(".secret"), "3 of the 8 vases")
+  expect tab.texts(css(".shelf h3"))
+    == ["The pear family", "The moon jar family", "The pagoda family"]
+  expect tab.texts(css("#shelf-moon small")) == ["Original", "8:30 for Kwame", "11:00 for Inés"]
+  expect drawn_vase(tab, "#shelf-moon li:nth-child(1) .body") == Antique.moon.vase()
+  expect drawn_vase(tab, "#shelf-moon li:nth-child(2) .body") == cylinder(2500, 900)
+  expect drawn_vase(tab, "#shelf-moon li:nth-child(3) .parent") == cylinder(2500, 900)
+  expect drawn_vase(tab, "#shelf-moon li:nth-child(3) .body") == cylinder(3000, 720)
+  expect tab.texts(css(".strays figcaption")) == ["Hourglass", "Plum vase"]
+}
+
+test "the shelves give whichever measure is chosen" {
+  tab = open_noon()
+  tab.click(role(:tab, "Mouth"))
+  expect tab.texts(css("#shelf-moon b")) == ["12.4 cm", "18.0 cm", "14.4 cm"]
+  expect tab.texts(css(".verdict"))
+    == ["Mouth: held steady", "Mouth: 2.0 cm wider", "Mouth: 2.0 cm narrower"]
+  expect tab.attribute(css("#shelf-moon li:nth-child(3) .calipers"), "d")
+    == "M -72 -300 m 0 -10 v 20 m 0 -10 H 72 m 0 -10 v 20"
+  tab.click(role(:tab, "Bumps"))
+  expect tab.texts(css("#shelf-pagoda b")) == ["3 bumps", "0 bumps", "0 bumps"]
+}
+
+test "in a whole morning, the vases that noon calls the player's own really were" {
+  set_time_limit(120s)
+  tab = open_tab("/")
+  tab.click("Open the stall")
+  var made = List<Vase>()
+  var returns = 0
+  for turn in 0..12 {
+    if made.find(take_a_look(tab)) is some(earlier) {
+      expect turn - earlier >= 3
+      returns += 1
+    }
+
+    made.push(make_copy(tab, List.filled(turn, "up") + ["right"]))
+  }
+
+  expect returns == 6 and tab.has_text(css(".secret"), "6 of the 12 vases")
+  expect tab.count(css(".shelf")) == 3 and tab.count(css(".shelf li")) == 12
+  tab.click("Start another morning")
+  tab.click("Clear it")
+  expect tab.is_visible("Open the stall")
+}

@@ -1,0 +1,54 @@
+// How the noon's findings are put into words.
+import ../rules/habits { Way }
+import ../rules/measures { Measure, rounded_quotient }
+import ../rules/vase { millimeter }
+
+pub table definition(measure: Measure) -> Str {
+  :neck    => "The longest stretch above the belly that's at most three fifths as wide."
+  :bumps   => "The places where the wall swells out and turns back in, including the belly."
+  :height  => "From the foot to the lip."
+  :belly   => "The width of the widest bump, or of the lower half if there's no bump."
+  :mouth   => "The width at the lip."
+  :foot    => "The width at the bottom."
+  :balance => "How far up the vase the middle of its outline's area is."
+}
+
+pub table comparison(measure: Measure, way: Way) -> Str {
+  :neck                     | :up   => "longer"
+  :height                   | :up   => "taller"
+  :neck or :height          | :down => "shorter"
+  :bumps                    | :up   => "gained"
+  :bumps                    | :down => "lost"
+  :belly or :mouth or :foot | :up   => "wider"
+  :belly or :mouth or :foot | :down => "narrower"
+  :balance                  | :up   => "higher"
+  :balance                  | :down => "lower"
+}
+
+pub fn centimeters(length: Size) -> Text {
+  millimeters = rounded_quotient(length, millimeter)
+  "{millimeters / 10}.{millimeters % 10} cm"
+}
+
+pub fn amount(measure: Measure, value: Size) -> Text {
+  match measure.unit {
+    :length => centimeters(value)
+    :percent => "{value}%"
+    :count => value.with_noun("bump", "bumps")
+  }
+}
+
+// Such as "4.2 cm longer" or "1 bump lost".
+pub fn change_text(measure: Measure, way: Way, change: Int) -> Text {
+  size = if measure.unit == :percent {
+    "{change.abs()} points"
+  } else {
+    amount(measure, change.abs())
+  }
+
+  "{size} {comparison(measure, way)}"
+}
+
+expect change_text(:neck, :up, 415) == "4.2 cm longer"
+expect change_text(:bumps, :down, -1) == "1 bump lost"
+expect change_text(:balance, :down, -7) == "7 points lower"
