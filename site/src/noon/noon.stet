@@ -1,13 +1,22 @@
 // The last screen, where the secret comes out.
 import ../game
+import ../rules/habits { drifts_of }
 import ../rules/measures { Measure }
 import ../rules/morning { Morning }
+import ./findings { Findings }
 import ./shelves { Shelves }
 
 pub view Noon(morning: Morning) {
   live families = morning.families()
   live returns = @families.sum(family => family.links.size - 1)
-  var measure = Measure.neck
+
+  // The shelves open on the strongest habit.
+  var measure = drifts_of(@families)[0].measure
+
+  fn show_on_shelves(chosen: Measure) {
+    @measure = chosen
+    Window.scroll_to("shelves")
+  }
 
   <main class="noon">
     <header>
@@ -22,6 +31,13 @@ pub view Noon(morning: Morning) {
       <h2>"The family trees"</h2>
       <p>"Each vase is your memory of the one to its left, whose outline is dashed over it."</p>
       <Shelves morning={morning} measure={edit @measure}/>
+    </section>
+    <section>
+      <h2>"Your habits"</h2>
+      <p>
+        "One family can wander by chance. It's only a habit if most of them drifted the same way."
+      </p>
+      <Findings families={@families} on.show={show_on_shelves(value)}/>
     </section>
     <footer>
       <p>"Now pass it to a friend, and don't tell them."</p>

@@ -17,6 +17,18 @@ fn open_noon() -> BrowserTab {
     _ = morning.hand_over(turn, cylinder(size.0 * 10, size.1 * 10))
   }
 
+  open_morning(morning)
+}
+
+// Every copy is perfect.
+fn open_flawless_noon() -> BrowserTab {
+  var morning = Morning.deal(:full, 1)
+  for turn in 0..24 { _ = morning.hand_over(turn, morning.shown_at(turn)) }
+
+  open_morning(morning)
+}
+
+fn open_morning(morning: Morning) -> BrowserTab {
   open_saved("\{\"morning\":{json.encode(morning)}}")
 }
 
@@ -43,6 +55,38 @@ test "the shelves give whichever measure is chosen" {
     == "M -72 -300 m 0 -10 v 20 m 0 -10 H 72 m 0 -10 v 20"
   tab.click(role(:tab, "Bumps"))
   expect tab.texts(css("#shelf-pagoda b")) == ["3 bumps", "0 bumps", "0 bumps"]
+}
+
+test "only a drift that most families share is called a habit" {
+  tab = open_noon()
+  expect tab.texts(css("#habit-height h3, #habit-height p"))
+    == ["You build taller", "In 2 of 3 families, with an average of 5.0 cm."]
+  expect tab.texts(css("#habit-height li"))
+    == ["Pear 4.0 cm taller", "Moon jar 6.0 cm taller", "Pagoda steady"]
+  expect tab.texts(css("#habit-bumps h3, #habit-bumps p"))
+    == ["You smooth bumps away", "In 3 of 3 families, with 5 bumps lost in all."]
+  expect tab.count(css("#habit-mouth")) == 0
+  expect tab.texts(css(".no-habits li")) == ["Mouth: 1 wider, 1 narrower, 1 steady"]
+}
+
+test "a habit's bars are in proportion, and point the way that it runs" {
+  tab = open_noon()
+  bar = css("#habit-height li:nth-child(1) .bar")
+  expect tab.attribute(bar, "x2") == "66"
+  expect tab.attribute(css("#habit-bumps li:nth-child(3) .bar"), "x2") == "-100"
+}
+
+test "a habit leads to its measure on the shelves" {
+  tab = open_noon()
+  tab.click(css("#habit-height button"))
+  expect tab.texts(css("#shelf-pear b")) == ["30.0 cm", "32.0 cm", "34.0 cm"]
+  expect tab.bounding_box(css("#shelves")).y.abs() < 100.0
+}
+
+test "a flawless memory has no habits" {
+  tab = open_flawless_noon()
+  expect tab.count(css(".habit")) == 0 and tab.has_text(css(".none-found"), "No habit")
+  expect tab.texts(css(".no-habits li"))[0] == "Neck: 5 steady"
 }
 
 test "in a whole morning, the vases that noon calls the player's own really were" {

@@ -25,6 +25,23 @@ pub table comparison(measure: Measure, way: Way) -> Str {
   :balance                  | :down => "lower"
 }
 
+pub table headline(measure: Measure, way: Way) -> Str {
+  :neck    | :up   => "You lengthen necks"
+  :neck    | :down => "You shorten necks"
+  :bumps   | :up   => "You add bumps"
+  :bumps   | :down => "You smooth bumps away"
+  :height  | :up   => "You build taller"
+  :height  | :down => "You build shorter"
+  :belly   | :up   => "You fatten bellies"
+  :belly   | :down => "You slim bellies"
+  :mouth   | :up   => "You open mouths"
+  :mouth   | :down => "You close mouths"
+  :foot    | :up   => "You broaden feet"
+  :foot    | :down => "You narrow feet"
+  :balance | :up   => "You lift the weight"
+  :balance | :down => "You let the weight sink"
+}
+
 pub fn centimeters(length: Size) -> Text {
   millimeters = rounded_quotient(length, millimeter)
   "{millimeters / 10}.{millimeters % 10} cm"
@@ -38,15 +55,13 @@ pub fn amount(measure: Measure, value: Size) -> Text {
   }
 }
 
-// Such as "4.2 cm longer" or "1 bump lost".
-pub fn change_text(measure: Measure, way: Way, change: Int) -> Text {
-  size = if measure.unit == :percent {
-    "{change.abs()} points"
-  } else {
-    amount(measure, change.abs())
-  }
+// The size of a change, without its direction.
+pub fn difference(measure: Measure, change: Int) -> Text {
+  if measure.unit == :percent { "{change.abs()} points" } else { amount(measure, change.abs()) }
+}
 
-  "{size} {comparison(measure, way)}"
+pub fn change_text(measure: Measure, way: Way, change: Int) -> Text {
+  "{difference(measure, change)} {comparison(measure, way)}"
 }
 
 expect change_text(:neck, :up, 415) == "4.2 cm longer"

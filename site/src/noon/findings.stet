@@ -1,0 +1,72 @@
+// A card for each habit, and a line for each drift that isn't one.
+import ../rules/habits { Drift, Way, drifts_of, way_of }
+import ../rules/measures { Measure }
+import ../rules/morning { Family }
+import ./words
+
+pub view Findings(families: List<Family>, on.show: Measure) {
+  live drifts = drifts_of(families)
+  live others = @drifts.filter(drift => drift.habit is none)
+
+  if @others.size == @drifts.size {
+    <p class="none-found">"No habit showed itself this morning."</p>
+  }
+  <div class="habits">
+    for drift in @drifts {
+      way = drift.habit else continue
+      <article class="habit way-{way.name}" id="habit-{drift.measure.name}">
+        <h3>{words.headline(drift.measure, way)}</h3>
+        <p>{evidence(drift, way)}</p>
+        <Bars drift={drift} families={families}/>
+        <button class="link" on.click={on.show(drift.measure)}>
+          "See the {drift.measure.name} on the shelves"
+        </button>
+      </article>
+    }
+  </div>
+  if not @others.is_empty() {
+    <div class="no-habits">
+      <h3>"Not habits"</h3>
+      <ul>
+        for drift in @others { <li><b>"{drift.measure.label}: "</b>{tally(drift)}</li> }
+      </ul>
+    </div>
+  }
+}
+
+fn evidence(drift: Drift, way: Way) -> Text {
+  agreeing = drift.going(way)
+  typical = drift.typical_change() else panic("a habit has a typical change")
+  size = match drift.measure.unit {
+    :count => "{words.change_text(drift.measure, way, agreeing.sum())} in all"
+    :length | :percent => "an average of {words.difference(drift.measure, typical)}"
+  }
+
+  "In {agreeing.size} of {drift.changes.size} families, with {size}."
+}
+
+// Such as "1 wider, 2 steady".
+fn tally(drift: Drift) -> Text {
+  var counts = Way.all.map(way => (drift.going(way).size, words.comparison(drift.measure, way)))
+  counts.push((drift.going(none).size, "steady"))
+  counts.filter(count => count.0 > 0).map(((families, word)) => "{families} {word}").join(", ")
+}
+
+view Bars(drift: Drift, families: List<Family>) {
+  largest = drift.changes.map(change => change.abs()).max() else return
+
+  <ul class="bars">
+    for i, family in families {
+      change = drift.changes[i]
+      way = way_of(change, drift.measure)
+      <li class.way-up={way == :up} class.way-down={way == :down} class.steady={way is none}>
+        <span>{family.antique.title}</span>
+        <svg viewBox="-100 -10 200 20" preserveAspectRatio="none" aria-hidden="true">
+          <line class="bar" x2={100 * change / largest}/>
+          <line class="axis" y1="-10" y2="10"/>
+        </svg>
+        <span>{way.map(it => words.change_text(drift.measure, it, change)) else "steady"}</span>
+      </li>
+    }
+  </ul>
+}
