@@ -1,8 +1,10 @@
 // The last screen, where the secret comes out.
 import ../game
 import ../rules/habits { drifts_of }
+import ../rules/ideal { ideal_of }
 import ../rules/measures { Measure }
 import ../rules/morning { Morning }
+import ./convergence { Convergence }
 import ./findings { Findings }
 import ./shelves { Shelves }
 
@@ -39,6 +41,16 @@ pub view Noon(morning: Morning) {
       </p>
       <Findings families={@families} on.show={show_on_shelves(value)}/>
     </section>
+    if ideal_of(@families) is some(ideal) {
+      <section>
+        <h2>"The vase you remember"</h2>
+        <p>
+          "Memory fills its gaps with what it expects a vase to be. "
+          "Here's the average of every family's last copy: a vase that nobody asked you for."
+        </p>
+        <Convergence families={@families} ideal={ideal}/>
+      </section>
+    }
     <footer>
       <p>"Now pass it to a friend, and don't tell them."</p>
       <button class="primary" on.click={game.ask_to_start_over()}>"Start another morning"</button>

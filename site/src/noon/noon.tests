@@ -1,5 +1,5 @@
 import json
-import test_tabs { BrowserTab, css, open_tab, role }
+import test_tabs { BrowserTab, css, open_tab, role, wait }
 import ../helpers { drawn_vase, make_copy, open_saved, take_a_look }
 import ../rules/antiques { Antique }
 import ../rules/vase { Vase, cylinder }
@@ -87,6 +87,27 @@ test "a flawless memory has no habits" {
   tab = open_flawless_noon()
   expect tab.count(css(".habit")) == 0 and tab.has_text(css(".none-found"), "No habit")
   expect tab.texts(css(".no-habits li"))[0] == "Neck: 5 steady"
+  expect tab.texts(css(".trend")) == ["The families stayed about as different as they began."]
+}
+
+test "the ideal is the average of the last copies, and each generation has its spread" {
+  tab = open_noon()
+  expect drawn_vase(tab, ".ideal .body") == cylinder(3400, 530)
+  expect tab.has_text(css(".ideal"), "34.0 cm tall")
+  expect tab.texts(css(".spread"))[1..] == ["Copy 1 5.5 cm", "Copy 2 4.1 cm"]
+}
+
+test "the replay runs through the generations, until one is chosen" {
+  tab = open_noon()
+  pear = ".overlay path:nth-child(2)"
+  expect drawn_vase(tab, pear) == cylinder(3400, 570)
+  tab.click("Watch them drift")
+  expect drawn_vase(tab, pear) == Antique.pear.vase()
+  wait(1.5s)
+  expect drawn_vase(tab, pear) == cylinder(3200, 700)
+  tab.click(css(".spread", showing: "Originals"))
+  wait(5s)
+  expect drawn_vase(tab, pear) == Antique.pear.vase()
 }
 
 test "in a whole morning, the vases that noon calls the player's own really were" {

@@ -2,7 +2,7 @@ import ./morning { Link }
 import ./vase { Vase, cylinder }
 
 // The middle generation is extreme, to show that only the two ends count.
-pub fn family_of(original: Vase, last: Vase) -> Family {
+fn family_of(original: Vase, last: Vase) -> Family {
   middle = cylinder(4000, 1500)
   links: List<Link> = [
     Link { turn: 0, shown: original, made: middle },

@@ -1,0 +1,35 @@
+import ./morning { Link }
+import ./vase { cylinder }
+
+fn family_of(original: Vase, middle: Vase, last: Vase) -> Family {
+  links: List<Link> = [
+    Link { turn: 0, shown: original, made: middle },
+    Link { turn: 3, shown: middle, made: last },
+  ]
+
+  Family { antique: :moon, links }
+}
+
+test "the ideal is the average of the last copies alone" {
+  families = [
+    family_of(lump, lump, cylinder(2000, 300)),
+    family_of(lump, lump, cylinder(3000, 900)),
+  ]
+  expect ideal_of(families) == cylinder(2500, 600)
+  expect generations_of(families).map(vases => vases.map(vase => Int(vase.height)))
+    == [[2900, 2900], [2900, 2900], [2000, 3000]]
+}
+
+expect ideal_of([]) is none and generations_of([]).is_empty()
+
+expect distance(cylinder(2400, 300), cylinder(2400, 500)) == 200
+expect distance(cylinder(2400, 300), cylinder(3600, 300)) == 600
+expect spread([300, 400, 900].map(radius => cylinder(2400, radius))) == 400
+expect spread([lump]) == 0
+
+expect [100, 360, 361, 439, 440].map(last => trend(400, last))
+  == [:closer(75), :closer(10), :level, :level, :further(10)]
+
+test "an antique is nearest to itself" (antique: Antique) {
+  expect nearest_antique(antique.vase()) == antique
+}
