@@ -6,6 +6,7 @@ import ../rules/measures { Measure }
 import ../rules/morning { Morning }
 import ./convergence { Convergence }
 import ./findings { Findings }
+import ./parade { Parade }
 import ./shelves { Shelves }
 
 pub view Noon(morning: Morning) {
@@ -28,6 +29,7 @@ pub view Noon(morning: Morning) {
         "{@returns} of the {morning.customers()} vases that you were shown were your own. "
         "Each came back with a coat of glaze, in exactly the shape that you gave it."
       </p>
+      <Parade morning={morning}/>
     </header>
     <section id="shelves">
       <h2>"The family trees"</h2>

@@ -45,6 +45,17 @@ test "each shelf has a family in order, with each copy's parent dashed over it" 
   expect tab.texts(css(".strays figcaption")) == ["Hourglass", "Plum vase"]
 }
 
+test "the parade has what was shown, and an arrow to each return" {
+  tab = open_noon()
+  expect drawn_vase(tab, "#parade-3 .body") == Antique.pagoda.vase()
+  expect drawn_vase(tab, "#parade-4 .body") == cylinder(3200, 700)
+  expect tab.count(css(".arrow")) == 3
+
+  // The moon jar's goes from the second vase, at 320, to the seventh, at 1920.
+  arrow = tab.attribute(css(".arrow:nth-of-type(2)"), "d") else ""
+  expect arrow.starts_with("M 360 -430 ") and arrow.contains(" 1880 -430 ")
+}
+
 test "the shelves give whichever measure is chosen" {
   tab = open_noon()
   tab.click(role(:tab, "Mouth"))
