@@ -1,10 +1,13 @@
 // The families' outlines laid over each other, beside the vase that they average out to.
+import browser
 import icons { Icon }
 import ../drawing/paths { outline }
 import ../drawing/pot { Pot }
+import ../rules/habits { drifts_of }
 import ../rules/ideal { generations_of, nearest_antique, spread, trend }
 import ../rules/morning { Family }
 import ../rules/vase { Vase }
+import ./postcard { postcard }
 import ./words
 
 const frame = "-170 -415 340 430"
@@ -27,6 +30,10 @@ pub view Convergence(families: List<Family>, ideal: Vase) {
   fn choose(generation: Size) {
     replay.stop()
     @shown = generation
+  }
+
+  fn save_postcard() {
+    Files.download(File([postcard(ideal, drifts_of(families))], "the-vase-you-remember.svg"))
   }
 
   <div class="convergence">
@@ -73,6 +80,7 @@ pub view Convergence(families: List<Family>, ideal: Vase) {
         "It's {words.centimeters(ideal.height)} tall, and its nearest relative is the "
         "{nearest_antique(ideal).title.lower_ascii()}."
       </figcaption>
+      <button on.click={save_postcard()}><Icon name={icons.download}/>"Save a postcard"</button>
     </figure>
   </div>
 }

@@ -121,6 +121,14 @@ test "the replay runs through the generations, until one is chosen" {
   expect drawn_vase(tab, pear) == Antique.pear.vase()
 }
 
+test "the postcard has the ideal and the habits" {
+  tab = open_noon()
+  tab.click("Save a postcard")
+  picture = tab.downloads()[0].text()
+  expect picture.contains(tab.attribute(css(".ideal .body"), "d") else panic("it has an outline"))
+  expect picture.contains("You build taller") and not picture.contains("mouths")
+}
+
 test "in a whole morning, the vases that noon calls the player's own really were" {
   set_time_limit(120s)
   tab = open_tab("/")
