@@ -32,6 +32,11 @@ h1, h2, h3 { font-family: var(--font-heading); letter-spacing: -0.01em; text-wra
   box-shadow: inset 0 0.7rem 0.6rem -0.3rem #3a1d0a70;
 }
 
+@media (max-width: 480px) {
+  [role="tablist"] { justify-content: space-between; gap: 0.4rem }
+  [role="tab"] { font-size: 0.875rem }
+}
+
 @media (prefers-reduced-motion: reduce) {
   *, ::before, ::after { animation: none !important; transition: none !important }
 }

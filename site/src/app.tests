@@ -90,6 +90,34 @@ test "the morning goes on when nothing more can be saved" {
   expect progress(tab) == "10:00 Customer 3 of 4"
 }
 
+test "a copy is kept if the page is reloaded during the thanks" {
+  tab = open_small_morning()
+  take_a_look(tab)
+  tab.press("left")
+  tab.click("Hand it over")
+  tab.reload()
+  expect progress(tab) == "9:00 Customer 2 of 4"
+}
+
+test "on any screen, the vase and the clay are at one scale, and the last button is in view" {
+  for (width, height) in [(1280, 800), (360, 640), (800, 370)] {
+    tab = open_small_morning()
+    tab.resize(width, height)
+    stand = tab.bounding_box(css(".stand"))
+    take_a_look(tab)
+    wheel = tab.bounding_box(css(".wheel"))
+    expect (wheel.width - stand.width).abs() < 0.1 and (wheel.y - stand.y).abs() < 0.1
+    button = tab.bounding_box("Hand it over")
+    expect button.x + button.width <= F64(width) and button.y + button.height <= F64(height)
+    tab.close()
+  }
+}
+
+test "random clicks, keys and reloads break nothing" {
+  set_time_limit(120s)
+  open_small_morning().run_random_steps(60)
+}
+
 test "a damaged save leads to the first screen" {
   expect open_saved(`{"morning":{"seed":`).is_visible("Open the stall")
 }

@@ -60,7 +60,7 @@ table hair_in_front(hair: Hair) -> Str {
 
 view Face(is_pleased: Bool, has_glasses: Bool) {
   for x in [-18, 18] {
-    <circle cx={x * 3 / 2} cy="113" r="7" fill="#d9543f" opacity="0.22"/>
+    <circle cx={x * 3 / 2} cy="109" r="6" fill="#d9543f" opacity="0.22"/>
     if is_pleased {
       <path class="line" d="M {x - 5} 100 q 5 -7 10 0"/>
     } else {

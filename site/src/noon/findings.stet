@@ -38,11 +38,11 @@ fn evidence(drift: Drift, way: Way) -> Text {
   agreeing = drift.going(way)
   typical = drift.typical_change() else panic("a habit has a typical change")
   size = match drift.measure.unit {
-    :count => "{words.change_text(drift.measure, way, agreeing.sum())} in all"
-    :length | :percent => "an average of {words.difference(drift.measure, typical)}"
+    :count => "with {words.change_text(drift.measure, way, agreeing.sum())} in all"
+    :length | :percent => "by {words.difference(drift.measure, typical)} on average"
   }
 
-  "In {agreeing.size} of {drift.changes.size} families, with {size}."
+  "In {agreeing.size} of {drift.changes.size} families, {size}."
 }
 
 // Such as "1 wider, 2 steady".

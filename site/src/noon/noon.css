@@ -1,4 +1,4 @@
-header, footer { display: grid; justify-items: center; gap: 1rem; padding: 3rem 1rem; background: var(--ink); color: var(--linen); text-align: center }
+header, footer { display: grid; grid-template-columns: minmax(0, 1fr); justify-items: center; gap: 1rem; padding: 3rem 1rem; background: var(--ink); color: var(--linen); text-align: center }
 header .eyebrow { color: #ffd977 }
 h1 { margin: 0; font-size: clamp(2.2rem, 6vw, 3.8rem); font-style: italic; font-weight: 400; line-height: 1.05; outline: none }
 .secret { max-width: 38rem; margin: 0; font-size: 1.1rem }

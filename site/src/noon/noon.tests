@@ -71,7 +71,7 @@ test "the shelves give whichever measure is chosen" {
 test "only a drift that most families share is called a habit" {
   tab = open_noon()
   expect tab.texts(css("#habit-height h3, #habit-height p"))
-    == ["You build taller", "In 2 of 3 families, with an average of 5.0 cm."]
+    == ["You build taller", "In 2 of 3 families, by 5.0 cm on average."]
   expect tab.texts(css("#habit-height li"))
     == ["Pear 4.0 cm taller", "Moon jar 6.0 cm taller", "Pagoda steady"]
   expect tab.texts(css("#habit-bumps h3, #habit-bumps p"))
@@ -127,6 +127,12 @@ test "the postcard has the ideal and the habits" {
   picture = tab.downloads()[0].text()
   expect picture.contains(tab.attribute(css(".ideal .body"), "d") else panic("it has an outline"))
   expect picture.contains("You build taller") and not picture.contains("mouths")
+}
+
+test "a full morning's shelves fit a small phone" {
+  tab = open_flawless_noon()
+  tab.resize(340, 640)
+  expect not tab.overflows_horizontally(css("html, .shelf, .tag"))
 }
 
 test "in a whole morning, the vases that noon calls the player's own really were" {

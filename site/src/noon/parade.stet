@@ -7,28 +7,30 @@ const arrow_level = -430
 const colors: List<Literal> = ["#f2957f", "#7fcfd0", "#ffd977", "#c9abe0", "#aad58c"]
 
 pub view Parade(morning: Morning) {
-  <svg
-    class="parade"
-    viewBox="{-spacing / 2} -800 {spacing * morning.customers()} 820"
-    role="img"
-    aria-label="The morning's vases, with an arrow to each one that was your own copy"
-  >
-    for turn in 0..morning.customers() {
-      <g id="parade-{turn}" transform="translate({turn * spacing} 0)">
-        <Pot vase={morning.shown_at(turn)} glaze={glaze_at(turn)}/>
-      </g>
-    }
-    for number, family in morning.families() {
-      for i in 1..family.links.size {
-        <Arrow
-          from={family.links[i - 1].turn}
-          to={family.links[i].turn}
-          color={colors[number % colors.size]}
-        />
+  <div class="parade">
+    <svg
+      style.min-width="{28 * morning.customers()}px"
+      viewBox="{-spacing / 2} -800 {spacing * morning.customers()} 820"
+      role="img"
+      aria-label="The morning's vases, with an arrow to each one that was your own copy"
+    >
+      for turn in 0..morning.customers() {
+        <g id="parade-{turn}" transform="translate({turn * spacing} 0)">
+          <Pot vase={morning.shown_at(turn)} glaze={glaze_at(turn)}/>
+        </g>
       }
-    }
-    <rect x={-spacing / 2} width="100%" height="20" rx="10" fill="#a9703f"/>
-  </svg>
+      for number, family in morning.families() {
+        for i in 1..family.links.size {
+          <Arrow
+            from={family.links[i - 1].turn}
+            to={family.links[i].turn}
+            color={colors[number % colors.size]}
+          />
+        }
+      }
+      <rect x={-spacing / 2} width="100%" height="20" rx="10" fill="#a9703f"/>
+    </svg>
+  </div>
 }
 
 view Arrow(from: Int, to: Int, color: Literal) {

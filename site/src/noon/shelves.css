@@ -1,4 +1,4 @@
-.definition { margin: 0 0 1rem; color: var(--faded-ink); font-size: 0.9rem }
+.definition { margin: 0.7rem 0 1rem; color: var(--faded-ink); font-size: 0.9rem }
 
 .shelf {
   border: solid var(--dark-wood);
@@ -36,6 +36,6 @@ figcaption { margin: 0; font-size: 0.75rem }
 
 @media (max-width: 700px) {
   li + li::before { content: none }
-  .tag { align-content: center; width: calc(100% - 0.3rem); min-height: 2.8rem; padding-inline: 0.1rem; font-size: 0.8rem }
+  .tag { align-content: start; width: calc(100% - 0.3rem); min-height: 2.9rem; padding-inline: 0.1rem; font-size: 0.8rem }
   .tag small { font-size: 0.66rem }
 }

@@ -21,7 +21,7 @@ pub view Shelves(morning: Morning, edit measure: Measure) {
     view label(tab) { {tab.label} }
   </tabs.Tabs>
   <tabs.Panel id="measures">
-    <p class="definition">{words.definition(@measure)}</p>
+    <p class="definition">"{words.definition(@measure)} {words.allowance(@measure)}"</p>
     for family in morning.families() {
       <Shelf morning={morning} family={family} measure={@measure}/>
     }

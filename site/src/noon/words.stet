@@ -10,7 +10,7 @@ pub table definition(measure: Measure) -> Str {
   :belly   => "The width of the widest bump, or of the lower half if there's no bump."
   :mouth   => "The width at the lip."
   :foot    => "The width at the bottom."
-  :balance => "How far up the vase the middle of its outline's area is."
+  :balance => "How far up its height a paper cutout of the vase would balance."
 }
 
 pub table comparison(measure: Measure, way: Way) -> Str {
@@ -34,8 +34,8 @@ pub table headline(measure: Measure, way: Way) -> Str {
   :height  | :down => "You build shorter"
   :belly   | :up   => "You fatten bellies"
   :belly   | :down => "You slim bellies"
-  :mouth   | :up   => "You open mouths"
-  :mouth   | :down => "You close mouths"
+  :mouth   | :up   => "You widen mouths"
+  :mouth   | :down => "You narrow mouths"
   :foot    | :up   => "You broaden feet"
   :foot    | :down => "You narrow feet"
   :balance | :up   => "You lift the weight"
@@ -64,6 +64,12 @@ pub fn change_text(measure: Measure, way: Way, change: Int) -> Text {
   "{difference(measure, change)} {comparison(measure, way)}"
 }
 
+pub fn allowance(measure: Measure) -> Text {
+  if measure.unit == :count { return "" }
+  "A change of under {difference(measure, measure.least_change)} counts as steady."
+}
+
+expect allowance(:height) == "A change of under 1.5 cm counts as steady."
 expect change_text(:neck, :up, 415) == "4.2 cm longer"
 expect change_text(:bumps, :down, -1) == "1 bump lost"
 expect change_text(:balance, :down, -7) == "7 points lower"
