@@ -68,6 +68,18 @@ test "a click or a passing pointer leaves the clay alone" {
   expect clay_in(tab) == lump and tab.is_disabled("Undo")
 }
 
+test "undo in the middle of a drag takes back just that drag" {
+  tab = at_the_wheel()
+  tab.press("shift+up")
+  tab.point_at(wheel, 66.0, -100.0)
+  tab.pointer_down()
+  tab.point_at(wheel, 100.0, -100.0)
+  tab.press("ctrl+z")
+  tab.point_at(wheel, 120.0, -100.0)
+  tab.pointer_up()
+  expect clay_in(tab) == cylinder(3000, 660)
+}
+
 test "a second finger is ignored, and an interrupted touch is taken back" {
   tab = at_the_wheel()
   tab.finger_down(wheel, 66.0, -145.0)

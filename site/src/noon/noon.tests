@@ -8,7 +8,7 @@ with test_tabs
 
 // Every copy is a cylinder, so its figures are easy to work out. In millimeters, the originals are:
 //   pear    300 tall, mouth 112, foot 100, belly 200, 1 bump
-//   moon    240 tall, mouth 124, foot 104, belly 269, 1 bump
+//   moon    240 tall, mouth 124, foot 104, belly 268, 1 bump
 //   pagoda  380 tall, mouth  80, foot 124, belly 201, 3 bumps
 fn open_noon() -> BrowserTab {
   var morning = Morning(0, [:pear, :moon, :drum, :pagoda, :pear, :plum, :moon, :pagoda])
@@ -43,6 +43,13 @@ test "each shelf has a family in order, with each copy's parent dashed over it" 
   expect drawn_vase(tab, "#shelf-moon li:nth-child(3) .parent") == cylinder(2500, 900)
   expect drawn_vase(tab, "#shelf-moon li:nth-child(3) .body") == cylinder(3000, 720)
   expect tab.texts(css(".strays figcaption")) == ["Hourglass", "Plum vase"]
+  expect drawn_vase(tab, ".strays figure:first-of-type .body") == cylinder(2000, 300)
+}
+
+test "a vase on a shelf has the glaze that it was shown in" {
+  tab = open_noon()
+  expect tab.attribute(css("#shelf-moon li:nth-child(2) .body"), "fill")
+    == tab.attribute(css("#parade-6 .body"), "fill")
 }
 
 test "the parade has what was shown, and an arrow to each return" {
@@ -56,8 +63,9 @@ test "the parade has what was shown, and an arrow to each return" {
   expect arrow.starts_with("M 360 -430 ") and arrow.contains(" 1880 -430 ")
 }
 
-test "the shelves give whichever measure is chosen" {
+test "the shelves give the strongest habit's measure, until another is chosen" {
   tab = open_noon()
+  expect tab.texts(css("#shelf-pear .verdict")) == ["Belly: 8.6 cm narrower"]
   tab.click(role(:tab, "Mouth"))
   expect tab.texts(css("#shelf-moon b")) == ["12.4 cm", "18.0 cm", "14.4 cm"]
   expect tab.texts(css(".verdict"))
@@ -104,7 +112,7 @@ test "a flawless memory has no habits" {
 test "the ideal is the average of the last copies, and each generation has its spread" {
   tab = open_noon()
   expect drawn_vase(tab, ".ideal .body") == cylinder(3400, 530)
-  expect tab.has_text(css(".ideal"), "34.0 cm tall")
+  expect tab.has_text(css(".ideal"), "34.0 cm tall, and its nearest relative is the trumpet.")
   expect tab.texts(css(".spread"))[1..] == ["Copy 1 5.5 cm", "Copy 2 4.1 cm"]
 }
 
