@@ -1,3 +1,4 @@
+import json
 import test_tabs { BrowserTab, css, open_tab, wait }
 import ./helpers { drawn_vase, make_copy, open_saved, take_a_look }
 import ./rules/antiques { Antique }
@@ -5,9 +6,9 @@ import ./rules/clay { lump }
 
 with test_tabs
 
-// The first customer's pear comes back with the fourth.
+// The first customer's pear comes back with the fourth, and the second's moon jar with the fifth.
 fn open_small_morning() -> BrowserTab {
-  open_saved(`{"morning":{"seed":0,"lineages":["pear","moon","drum","pear"],"copies":[]}}`)
+  open_saved(`{"morning":{"seed":0,"lineages":["pear","moon","drum","pear","moon"],"copies":[]}}`)
 }
 
 fn progress(tab: BrowserTab) -> Text { tab.texts(css(".progress")).join("") }
@@ -41,7 +42,7 @@ test "a copy comes back exactly as it left the wheel, even after a reload" {
   }
 
   tab.reload()
-  expect progress(tab) == "11:00 Customer 4 of 4"
+  expect progress(tab) == "10:24 Customer 4 of 5"
   expect take_a_look(tab) == made
 }
 
@@ -52,9 +53,9 @@ test "a customer asks, says thanks, and makes way for the next" {
   take_a_look(tab)
   tab.press("left")
   tab.double_click("Hand it over")
-  expect tab.is_visible("Oh, that's the very one!") and progress(tab) == "8:00 Customer 1 of 4"
+  expect tab.is_visible("Oh, that's the very one!") and progress(tab) == "8:00 Customer 1 of 5"
   wait(2s)
-  expect tab.has_text(css(".speech"), "mantelpiece") and progress(tab) == "9:00 Customer 2 of 4"
+  expect tab.has_text(css(".speech"), "mantelpiece") and progress(tab) == "8:48 Customer 2 of 5"
 }
 
 test "starting over asks first, and cuts short a look that's under way" {
@@ -75,7 +76,7 @@ test "when two tabs work for one customer, the slower moves on to the next" {
   take_a_look(first)
   take_a_look(second)
   make_copy(first, ["left"])
-  expect progress(second) == "9:00 Customer 2 of 4"
+  expect progress(second) == "8:48 Customer 2 of 5"
   expect take_a_look(second) == Antique.moon.vase()
 }
 
@@ -87,7 +88,7 @@ test "the morning goes on when nothing more can be saved" {
     make_copy(tab, ["left"])
   }
 
-  expect progress(tab) == "10:00 Customer 3 of 4"
+  expect progress(tab) == "9:36 Customer 3 of 5"
 }
 
 test "a copy is kept if the page is reloaded during the thanks" {
@@ -96,7 +97,7 @@ test "a copy is kept if the page is reloaded during the thanks" {
   tab.press("left")
   tab.click("Hand it over")
   tab.reload()
-  expect progress(tab) == "9:00 Customer 2 of 4"
+  expect progress(tab) == "8:48 Customer 2 of 5"
 }
 
 test "on any screen, the vase and the clay are at one scale, and the last button is in view" {
@@ -120,4 +121,16 @@ test "random clicks, keys and reloads break nothing" {
 
 test "a damaged save leads to the first screen" {
   expect open_saved(`{"morning":{"seed":`).is_visible("Open the stall")
+}
+
+test "a finished morning with one family or none leads to the first screen, and is set aside" {
+  lineages: List<Antique> = [:pear, :moon, :drum, :pear]
+  customers = each(4, 2, 0)
+  (queue, copies) =
+    (json.encode(lineages[..customers].list()), json.encode(List.filled(customers, lump)))
+  saved = "\{\"morning\":\{\"seed\":0,\"lineages\":{queue},\"copies\":{copies}}}"
+  tab = open_saved(saved)
+  tab.click("Open the stall")
+  expect progress(tab) == "8:00 Customer 1 of 12"
+  expect tab.stored(:local, "morning.unread") == saved
 }

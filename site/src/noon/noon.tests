@@ -164,3 +164,12 @@ test "in a whole morning, the vases that noon calls the player's own really were
   tab.click("Clear it")
   expect tab.is_visible("Open the stall")
 }
+
+test "the smallest morning that's accepted has a whole noon" {
+  var morning = Morning(0, [:pear, :moon, :drum, :pear, :moon])
+  for turn in 0..5 { _ = morning.hand_over(turn, cylinder(3000, 500)) }
+
+  tab = open_morning(morning)
+  expect tab.texts(css(".secret"))[0].starts_with("2 of the 5 vases")
+  expect tab.texts(css(".trend")) == ["In your hands, the families drew 100% closer together."]
+}

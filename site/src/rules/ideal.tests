@@ -33,3 +33,9 @@ expect [100, 360, 361, 439, 440].map(last => trend(400, last))
 test "an antique is nearest to itself" (antique: Antique) {
   expect nearest_antique(antique.vase()) == antique
 }
+
+// A spread is an average of these distances, so any two families or more meet trend's `require`.
+test "any two antiques start apart" {
+  (one, other) = (each(Antique.all), each(Antique.all))
+  expect (spread([one.vase(), other.vase()]) > 0) == (one != other)
+}

@@ -1,7 +1,7 @@
 // A morning at the stall: whose turn it is, what they show, and the copies made so far.
 import json { Json }
 import ./antiques { Antique }
-import ./queue { Length, Queue }
+import ./queue { Length, Queue, has_families_to_compare }
 import ./vase { Vase }
 
 // Turn 0 is the first customer's. A returning vase isn't stored again, but is looked up among the
@@ -15,10 +15,13 @@ pub type Morning {
   // The same lineage never appears twice in a row, nor with only one customer between.
   claim every turn in 1..@lineages.size { @lineages[turn] != @lineages[turn - 1] }
   claim every turn in 2..@lineages.size { @lineages[turn] != @lineages[turn - 2] }
+  claim has_families_to_compare(@lineages)
 
 pub Morning is Json
 
 pub fn Morning.new(seed: u32, take lineages: Queue) -> Morning {
+  require has_families_to_compare(lineages)
+
   Morning { seed, lineages, copies: [] }
 }
 

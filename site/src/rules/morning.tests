@@ -28,13 +28,13 @@ test "a customer shows the antique, or else the latest copy, even after a save" 
 }
 
 test "a customer is served once, in turn, and nobody after noon" {
-  var morning = Morning(0, [:moon, :pear])
+  var morning = Morning(0, [:moon, :pear, :drum, :moon, :pear])
   expect not morning.hand_over(1, copy_for(7))
   expect morning.hand_over(0, copy_for(0))
   expect not morning.hand_over(0, copy_for(8))
-  expect morning.hand_over(1, copy_for(1))
-  expect not morning.hand_over(2, copy_for(9))
-  expect morning.copies == [copy_for(0), copy_for(1)]
+  for turn in 1..5 { expect morning.hand_over(turn, copy_for(turn)) }
+  expect not morning.hand_over(5, copy_for(9))
+  expect morning.copies == List.filled_by(5, copy_for)
 }
 
 test "copies are sorted into families and strays" {
@@ -46,7 +46,27 @@ test "copies are sorted into families and strays" {
   expect morning.strays().map(((antique, link)) => (antique, link.turn)) == [(:drum, 1), (:plum, 4)]
 }
 
+fn is_read(lineages: List<Antique>, copy_count: Size) -> Bool {
+  copies = json.encode(List.filled_by(copy_count, copy_for))
+  saved = "\{\"seed\":1,\"lineages\":{json.encode(lineages)},\"copies\":{copies}}"
+  json.try_decode<Morning>(saved) is not none
+}
+
 test "a saved morning that repeats a lineage isn't read" {
-  expect json.try_decode<Morning>(`{"seed":1,"lineages":["moon","pear"],"copies":[]}`) is not none
-  expect json.try_decode<Morning>(`{"seed":1,"lineages":["moon","moon"],"copies":[]}`) is none
+  expect is_read([:moon, :pear, :drum, :moon, :pear, :drum], 0)
+  expect not is_read([:moon, :pear, :drum, :moon, :pear, :pear], 0)
+  expect not is_read([:moon, :pear, :drum, :moon, :pear, :moon], 0)
+  expect not is_read([:moon, :moon], 0)
+}
+
+test "a saved morning with fewer than two families isn't read, finished or not" {
+  expect not is_read([:pear, :moon, :drum, :pear], each(0, 4))
+  expect not is_read([:pear, :moon, :drum, :pear, :plum, :gourd, :pear], each(0, 7))
+  expect not is_read([:moon, :pear], each(0, 2))
+  expect not is_read([], 0)
+}
+
+test "a saved morning with more copies than customers isn't read" {
+  expect is_read([:moon, :pear, :drum, :moon, :pear], 5)
+  expect not is_read([:moon, :pear, :drum, :moon, :pear], 6)
 }

@@ -24,6 +24,15 @@ pub fn is_well_spaced(lineages: [Antique]) -> Bool {
   }
 }
 
+// Noon compares the families with each other, so at least two lineages have to come back.
+pub fn has_families_to_compare(lineages: [Antique]) -> Bool {
+  Antique.all.count(antique => visits(lineages, antique) >= 2) >= 2
+}
+
+pub fn visits(lineages: [Antique], antique: Antique) -> Int {
+  lineages.count(lineage => lineage == antique)
+}
+
 // About one shuffle in nine is well spaced, so this takes only a few tries.
 pub fn deal(length: Length, seed: Int) -> Queue {
   var rng = random.new(seed)
