@@ -29,7 +29,7 @@ view Page() {
     match game.today {
       none => <Welcome/>
       some(morning) if game.turn < morning.customers() => <Stall morning={morning}/>
-      some(morning) => <Noon morning={morning}/>
+      some(morning) => <Noon key={morning.seed} morning={morning}/>
     }
     <dialog.ConfirmDialog/>
   </div>

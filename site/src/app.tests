@@ -1,8 +1,9 @@
 import json
 import test_tabs { BrowserTab, css, open_tab, wait }
-import ./helpers { drawn_vase, make_copy, open_saved, take_a_look }
+import ./helpers { drawn_vase, make_copy, open_saved, saved_text, take_a_look }
 import ./rules/antiques { Antique }
 import ./rules/clay { lump }
+import ./rules/morning { Morning }
 
 with test_tabs
 
@@ -78,6 +79,27 @@ test "when two tabs work for one customer, the slower moves on to the next" {
   make_copy(first, ["left"])
   expect progress(second) == "8:48 Customer 2 of 5"
   expect take_a_look(second) == Antique.moon.vase()
+}
+
+test "a copy isn't added to a new morning that this tab hasn't heard of yet" {
+  tab = open_small_morning()
+  take_a_look(tab)
+  other = saved_text(Morning(7, [:gourd, :plum, :drum, :gourd, :plum]))
+  tab.store(:local, "morning", other, is_heard: false)
+  make_copy(tab, ["left"])
+  expect tab.stored(:local, "morning") == other
+  expect take_a_look(tab) == Antique.gourd.vase()
+}
+
+test "a copy that another tab has handed over is kept, even if this tab hasn't heard of it" {
+  tab = open_small_morning()
+  take_a_look(tab)
+  var ahead = Morning(0, [:pear, :moon, :drum, :pear, :moon])
+  _ = ahead.hand_over(0, Antique.gourd.vase())
+  tab.store(:local, "morning", saved_text(ahead), is_heard: false)
+  make_copy(tab, ["left"])
+  expect tab.stored(:local, "morning") == saved_text(ahead)
+  expect take_a_look(tab) == Antique.moon.vase()
 }
 
 test "the morning goes on when nothing more can be saved" {

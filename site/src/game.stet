@@ -61,9 +61,12 @@ pub action look() {
 pub action hand_over() {
   skip if running
 
-  (served, made) = (@turn, potter.shape)
-  is_taken =
-    @saved.change(it => edit it.morning is some(morning) and morning.hand_over(served, made))
+  // Another tab may have begun a new morning, and the copy only belongs to the one that was seen.
+  (seen, served, made) = (@today, @turn, potter.shape)
+  is_taken = @saved.change(it => {
+    it.morning == seen and edit it.morning is some(morning) and morning.hand_over(served, made)
+  })
+
   if is_taken {
     @phase = :thanking
     await sleep(farewell)

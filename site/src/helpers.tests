@@ -1,5 +1,7 @@
+import json
 import test_tabs { BrowserTab, css, open_blank_tab, wait }
 import ./rules/clay { lump }
+import ./rules/morning { Morning }
 import ./rules/vase { Vase }
 
 // Reads a vase back from the points that the right wall of its outline passes through.
@@ -42,3 +44,6 @@ pub fn open_saved(saved: Str) -> BrowserTab {
   tab.visit("/")
   tab
 }
+
+pub fn saved_text(morning: Morning) -> Text { "\{\"morning\":{json.encode(morning)}}" }
+pub fn open_morning(morning: Morning) -> BrowserTab { open_saved(saved_text(morning)) }

@@ -1,7 +1,7 @@
-import json
 import test_tabs { BrowserTab, css, open_tab, role, wait }
-import ../helpers { drawn_vase, make_copy, open_saved, take_a_look }
+import ../helpers { drawn_vase, make_copy, open_morning, saved_text, take_a_look }
 import ../rules/antiques { Antique }
+import ../rules/queue { Length }
 import ../rules/vase { Vase, cylinder }
 
 with test_tabs
@@ -21,16 +21,14 @@ fn open_noon() -> BrowserTab {
 }
 
 // Every copy is perfect.
-fn open_flawless_noon() -> BrowserTab {
-  var morning = Morning.deal(:full, 1)
-  for turn in 0..24 { _ = morning.hand_over(turn, morning.shown_at(turn)) }
+fn flawless_morning(length: Length, seed: u32) -> Morning {
+  var morning = Morning.deal(length, seed)
+  for turn in 0..length.customers() { _ = morning.hand_over(turn, morning.shown_at(turn)) }
 
-  open_morning(morning)
+  morning
 }
 
-fn open_morning(morning: Morning) -> BrowserTab {
-  open_saved("\{\"morning\":{json.encode(morning)}}")
-}
+fn open_flawless_noon() -> BrowserTab { open_morning(flawless_morning(:full, 1)) }
 
 test "each shelf has a family in order, with each copy's parent dashed over it" {
   tab = open_noon()
@@ -172,4 +170,11 @@ test "the smallest morning that's accepted has a whole noon" {
   tab = open_morning(morning)
   expect tab.texts(css(".secret"))[0].starts_with("2 of the 5 vases")
   expect tab.texts(css(".trend")) == ["In your hands, the families drew 100% closer together."]
+}
+
+test "a tab that slept at noon wakes up to a shorter morning that another has finished" {
+  tab = open_flawless_noon()
+  tab.store(:local, "morning", saved_text(flawless_morning(:short, 2)))
+  expect tab.count(css(".shelf")) == 3
+  expect tab.has_text(css(".spread[aria-pressed=true]"), "Copy 3")
 }
