@@ -1,7 +1,7 @@
 // A morning at the stall: whose turn it is, what they show, and the copies made so far.
 import json { Json }
 import ./antiques { Antique }
-import ./queue { Length, Queue, has_families_to_compare }
+import ./queue { Length, Queue, has_families_to_compare, visits }
 import ./vase { Vase }
 
 // Turn 0 is the first customer's. A returning vase isn't stored again, but is looked up among the
@@ -16,6 +16,10 @@ pub type Morning {
   claim every turn in 1..@lineages.size { @lineages[turn] != @lineages[turn - 1] }
   claim every turn in 2..@lineages.size { @lineages[turn] != @lineages[turn - 2] }
   claim has_families_to_compare(@lineages)
+  // Nothing changes the queue, or a copy that has been handed over.
+  claim every method {
+    @lineages == old @lineages and @copies.starts_with(old @copies)
+  }
 
 pub Morning is Json
 
@@ -91,9 +95,29 @@ pub fn Family.last_copy(self) -> Vase { @links[@links.size - 1].made }
 // The original, and then each copy.
 pub fn Family.vases(self) -> List<Vase> { [@original()] + @links.map(link => link.made) }
 
+// How many of a lineage's customers have been served.
+pub spec fn Morning.times_copied(self, antique: Antique) -> Int {
+  visits(@lineages[..@copies.size], antique)
+}
+
+// These are all of a lineage's generations, in order, each with the copy that was handed over.
+// They begin with the antique, and the lineage hasn't been copied since the last of them.
+pub spec fn Morning.is_whole_descent(self, antique: Antique, links: [Link]) -> Bool {
+  links.size == @times_copied(antique)
+    and every link in links {
+      link.turn < @copies.size
+        and @lineages[link.turn] == antique
+        and link.made == @copies[link.turn]
+    }
+    and every i in 1..links.size { links[i - 1].turn < links[i].turn }
+    and (if links.first() is some(first) { first.shown == antique.vase() })
+    and (if links.last() is some(last) { not @lineages[last.turn + 1..@copies.size].has(antique) })
+}
+
 // The turns that have been played in a lineage.
 fn Morning.links_of(self, antique: Antique) -> List<Link> {
   claim is_unbroken(result)
+  claim @is_whole_descent(antique, result)
 
   var links = List<Link>()
   for turn, made in @copies {
@@ -114,6 +138,12 @@ fn Morning.links_of(self, antique: Antique) -> List<Link> {
 // The families, in the order that they first arrived.
 pub fn Morning.families(self) -> List<Family> {
   claim every family in result { is_unbroken(family.links) }
+  claim every family in result { @is_whole_descent(family.antique, family.links) }
+
+  // Each lineage that has come back is here once, and no other is.
+  claim every antique: Antique {
+    result.count(family => family.antique == antique) == Int(@times_copied(antique) >= 2)
+  }
 
   var families = List<Family>()
   for antique in Set.of(@lineages) {
@@ -126,5 +156,15 @@ pub fn Morning.families(self) -> List<Family> {
 
 // The vases that were copied just once.
 pub fn Morning.strays(self) -> List<(Antique, Link)> {
-  @lineages.filter_map(antique => if @links_of(antique) is [link] { (antique, link) } else { none })
+  claim every stray in result { @is_whole_descent(stray.0, [stray.1]) }
+  claim every antique: Antique {
+    result.count(stray => stray.0 == antique) == Int(@times_copied(antique) == 1)
+  }
+
+  var strays = List<(Antique, Link)>()
+  for antique in Set.of(@lineages) {
+    if @links_of(antique) is [link] { strays.push((antique, link)) }
+  }
+
+  strays
 }

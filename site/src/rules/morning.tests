@@ -46,6 +46,13 @@ test "copies are sorted into families and strays" {
   expect morning.strays().map(((antique, link)) => (antique, link.turn)) == [(:drum, 1), (:plum, 4)]
 }
 
+test "a vase that has yet to come back is listed once" {
+  var morning = Morning(0, [:moon, :pear, :drum, :moon, :pear])
+  _ = morning.hand_over(0, copy_for(0))
+  expect morning.strays().map(stray => stray.0) == [:moon]
+  expect morning.families().is_empty()
+}
+
 fn is_read(lineages: List<Antique>, copy_count: Size) -> Bool {
   copies = json.encode(List.filled_by(copy_count, copy_for))
   saved = "\{\"seed\":1,\"lineages\":{json.encode(lineages)},\"copies\":{copies}}"
