@@ -3,7 +3,7 @@ import browser
 import icons { Icon }
 import ../drawing/paths { outline }
 import ../drawing/pot { Pot }
-import ../rules/habits { drifts_of }
+import ../rules/habits { Drift }
 import ../rules/ideal { generations_of, nearest_antique, spread, trend }
 import ../rules/morning { Family }
 import ../rules/vase { Vase }
@@ -13,7 +13,7 @@ import ./words
 const frame = "-170 -415 340 430"
 const colors: List<Literal> = ["#b9432f", "#176a70", "#b07d12", "#73558a", "#4f7a36"]
 
-pub view Convergence(families: List<Family>, ideal: Vase) {
+pub view Convergence(families: List<Family>, drifts: List<Drift>, ideal: Vase) {
   live generations = generations_of(families)
   live spreads = @generations.map(vases => spread(vases))
   var shown: Size = @generations.size - 1
@@ -33,7 +33,7 @@ pub view Convergence(families: List<Family>, ideal: Vase) {
   }
 
   fn save_postcard() {
-    Files.download(File([postcard(ideal, drifts_of(families))], "the-vase-you-remember.svg"))
+    Files.download(File([postcard(ideal, drifts)], "the-vase-you-remember.svg"))
   }
 
   <div class="convergence">

@@ -1,18 +1,17 @@
 // A card for each habit, and a line for each drift that isn't one.
-import ../rules/habits { Drift, Way, drifts_of, way_of }
+import ../rules/habits { Drift, Way, way_of }
 import ../rules/measures { Measure }
 import ../rules/morning { Family }
 import ./words
 
-pub view Findings(families: List<Family>, on.show: Measure) {
-  live drifts = drifts_of(families)
-  live others = @drifts.filter(drift => drift.habit is none)
+pub view Findings(families: List<Family>, drifts: List<Drift>, on.show: Measure) {
+  live others = drifts.filter(drift => drift.habit is none)
 
-  if @others.size == @drifts.size {
+  if @others.size == drifts.size {
     <p class="none-found">"No habit showed itself this morning."</p>
   }
   <div class="habits">
-    for drift in @drifts {
+    for drift in drifts {
       way = drift.habit else continue
       <article class="habit way-{way.name}" id="habit-{drift.measure.name}">
         <h3>{words.headline(drift.measure, way)}</h3>

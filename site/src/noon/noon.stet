@@ -11,10 +11,11 @@ import ./shelves { Shelves }
 
 pub view Noon(morning: Morning) {
   live families = morning.families()
+  live drifts = drifts_of(morning)
   live returns = @families.sum(family => family.links.size - 1)
 
   // The shelves open on the strongest habit.
-  var measure = drifts_of(@families)[0].measure
+  var measure = @drifts[0].measure
 
   fn show_on_shelves(chosen: Measure) {
     @measure = chosen
@@ -41,7 +42,7 @@ pub view Noon(morning: Morning) {
       <p>
         "One family can wander by chance. It's only a habit if most of them drifted the same way."
       </p>
-      <Findings families={@families} on.show={show_on_shelves(value)}/>
+      <Findings families={@families} drifts={@drifts} on.show={show_on_shelves(value)}/>
     </section>
     if ideal_of(@families) is some(ideal) {
       <section>
@@ -50,7 +51,7 @@ pub view Noon(morning: Morning) {
           "Memory fills its gaps with what it expects a vase to be. "
           "Here's the average of every family's last copy: a vase that nobody asked you for."
         </p>
-        <Convergence families={@families} ideal={ideal}/>
+        <Convergence families={@families} drifts={@drifts} ideal={ideal}/>
       </section>
     }
     <footer>

@@ -1,6 +1,7 @@
 // How each measure drifted over the morning, and whether that amounts to a habit.
+import ./antiques { Antique }
 import ./measures { Measure, rounded_quotient }
-import ./morning { Family }
+import ./morning { Family, Morning }
 
 pub type Way = up | down
 
@@ -11,6 +12,10 @@ pub fn change_in(family: Family, measure: Measure) -> Int {
 
 // This is none for a change that's too small to count.
 pub fn way_of(change: Int, measure: Measure) -> Way? {
+  // Whatever the thresholds are, no change is ever said to run the opposite way.
+  claim if result == :up { change > 0 }
+  claim if result == :down { change < 0 }
+
   if change >= measure.least_change { return :up }
   if change <= -measure.least_change { return :down }
   none
@@ -33,6 +38,12 @@ pub fn drift_of(measure: Measure, families: [Family]) -> Drift {
 
   // Nobody is told of a habit if their families all ended as they began.
   claim if families.all(f => f.last_copy() == f.original()) { result.habit is none }
+
+  // The evidence is each family's own change, in the families' order.
+  claim result.measure == measure and result.changes.size == families.size
+  claim every i, f in families {
+    result.changes[i] == measure.of(f.last_copy()) - measure.of(f.original())
+  }
 
   habit = if runs_in_most(families, measure, :up) {
     some(Way.up)
@@ -62,10 +73,92 @@ pub fn Drift.typical_change(self) -> Int? {
   rounded_quotient(agreeing.sum(), agreeing.size)
 }
 
+// The rule again, in terms of the morning's queue and copies alone, with no list of families.
+spec fn runs_in_most_lineages(morning: Morning, measure: Measure, way: Way) -> Bool {
+  returned = Antique.all.filter(antique => morning.times_copied(antique) >= 2)
+  2 * returned.count(antique => lineage_runs(morning, antique, measure, way)) > returned.size
+}
+
+spec fn lineage_runs(morning: Morning, antique: Antique, measure: Measure, way: Way) -> Bool {
+  (first, last) = (measure.of(antique.vase()), measure.of(morning.latest_of(antique)))
+  (if way == :up { last - first } else { first - last }) >= measure.least_change
+}
+
+// What noon reports: a drift for each measure.
+pub fn drifts_of(morning: Morning) -> List<Drift> {
+  claim is_permutation(result.map(drift => drift.measure), Measure.all)
+  claim every drift in result {
+    every way: Way {
+      (drift.habit == way) == runs_in_most_lineages(morning, drift.measure, way)
+    }
+  }
+
+  families = morning.families()
+  prove every measure: Measure {
+    every way: Way {
+      (2 * families.count(f => runs(f, measure, way)) > families.size)
+        == runs_in_most_lineages(morning, measure, way)
+    }
+  } by {
+    families_stand_for_lineages(morning, families, measure, way)
+  }
+
+  drifts = Measure.all.map(measure => drift_of(measure, families))
+  prove every drift in drifts {
+    every way: Way {
+      (drift.habit == way) == runs_in_most_lineages(morning, drift.measure, way)
+    }
+  }
+
+  prove drifts.map(drift => drift.measure) == Measure.all
+  proof permutation_map(strongest_first(drifts), drifts, drift => drift.measure)
+  strongest_first(drifts)
+}
+
 // The habits come first, led by the one that most families share, and then by the largest.
-pub fn drifts_of(families: [Family]) -> List<Drift> {
-  Measure.all.map(measure => drift_of(measure, families)).sorted_by(drift => {
+fn strongest_first(drifts: [Drift]) -> List<Drift> {
+  claim is_permutation(result, drifts)
+
+  drifts.sorted_by(drift => {
     change = drift.typical_change() else return (0, 0)
     (-drift.going(drift.habit).size, -100 * change.abs() / drift.measure.least_change)
   })
+}
+
+// Counting the families is the same as counting the lineages that came back.
+proof fn families_stand_for_lineages(
+  morning: Morning,
+  families: [Family],
+  measure: Measure,
+  way: Way,
+) {
+  require every antique: Antique {
+    families.count(family => family.antique == antique) == Int(morning.times_copied(antique) >= 2)
+  }
+
+  require every family in families {
+    family.original() == family.antique.vase()
+      and family.last_copy() == morning.latest_of(family.antique)
+  }
+
+  claim (2 * families.count(f => runs(f, measure, way)) > families.size)
+    == runs_in_most_lineages(morning, measure, way)
+
+  listed = families.map(family => family.antique)
+  returned = Antique.all.filter(antique => morning.times_copied(antique) >= 2)
+  prove every antique: Antique {
+    listed.count_of(antique) == families.count(family => family.antique == antique)
+  }
+
+  prove every antique: Antique {
+    returned.count_of(antique) == Int(morning.times_copied(antique) >= 2)
+  }
+
+  prove is_permutation(listed, returned)
+  prove every f in families {
+    runs(f, measure, way) == lineage_runs(morning, f.antique, measure, way)
+  }
+
+  prove families.count(f => runs(f, measure, way))
+    == listed.count(antique => lineage_runs(morning, antique, measure, way))
 }

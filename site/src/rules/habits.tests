@@ -42,7 +42,8 @@ test "the typical change leaves out the families that disagree" {
 
 test "the habit that most families share comes first" {
   lasts = [cylinder(3000, 900), cylinder(3000, 900), cylinder(3000, 500)]
-  drifts = drifts_of(lasts.map(last => family_of(cylinder(2800, 500), last)))
+  families = lasts.map(last => family_of(cylinder(2800, 500), last))
+  drifts = strongest_first(Measure.all.map(measure => drift_of(measure, families)))
   expect drifts.map(drift => drift.measure)
     == [:height, :belly, :mouth, :foot, :neck, :bumps, :balance]
 }

@@ -100,9 +100,17 @@ pub spec fn Morning.times_copied(self, antique: Antique) -> Int {
   visits(@lineages[..@copies.size], antique)
 }
 
+// A lineage's latest copy, or its antique if it has none.
+pub spec fn Morning.latest_of(self, antique: Antique) -> Vase {
+  match @lineages[..@copies.size].find_last(antique) {
+    some(turn) => @copies[turn]
+    none => antique.vase()
+  }
+}
+
 // These are all of a lineage's generations, in order, each with the copy that was handed over.
 // They begin with the antique, and the lineage hasn't been copied since the last of them.
-pub spec fn Morning.is_whole_descent(self, antique: Antique, links: [Link]) -> Bool {
+spec fn Morning.is_whole_descent(self, antique: Antique, links: [Link]) -> Bool {
   links.size == @times_copied(antique)
     and every link in links {
       link.turn < @copies.size
@@ -139,6 +147,9 @@ fn Morning.links_of(self, antique: Antique) -> List<Link> {
 pub fn Morning.families(self) -> List<Family> {
   claim every family in result { is_unbroken(family.links) }
   claim every family in result { @is_whole_descent(family.antique, family.links) }
+  claim every family in result {
+    family.original() == family.antique.vase() and family.last_copy() == @latest_of(family.antique)
+  }
 
   // Each lineage that has come back is here once, and no other is.
   claim every antique: Antique {
