@@ -1,5 +1,5 @@
 import ./morning { Link }
-import ./vase { Vase, cylinder }
+import ./vase { Height, Radius, Ring, Vase, cylinder }
 
 // The middle generation is extreme, to show that only the two ends count.
 fn family_of(original: Vase, last: Vase) -> Family {
@@ -33,6 +33,56 @@ test "steady families count against a habit, however far the others go" {
 test "a change counts from its measure's least change" {
   expect height_drift([140, 140, 140]).habit is none
   expect height_drift([150, 150, 0]).habit == :up
+}
+
+// The rings from `first` to `last` are given another radius.
+fn with_band(take vase: Vase, first: Ring, last: Ring, radius: Radius) -> Vase {
+  for ring in first..=last { vase.radii[ring] = radius }
+  vase
+}
+
+const tube = cylinder(2400, 500)
+
+// Its neck is the upper half.
+fn flask(height: Height) -> Vase { with_band(cylinder(height, 500), 12, 24, 200) }
+
+// A vase, one that falls just short of the threshold beside it, and one that just reaches it.
+table edge_of(measure: Measure) -> (Vase, Vase, Vase) {
+  :neck    => (flask(2400), flask(2780), flask(2800))
+  :bumps   => (tube, with_band(tube, 6, 6, 539), with_band(tube, 6, 6, 540))
+  :height  => (tube, cylinder(2540, 500), cylinder(2550, 500))
+  :belly   => (tube, with_band(tube, 6, 6, 545), with_band(tube, 6, 6, 550))
+  :mouth   => (tube, with_band(tube, 24, 24, 545), with_band(tube, 24, 24, 550))
+  :foot    => (tube, with_band(tube, 0, 0, 545), with_band(tube, 0, 0, 550))
+  :balance => (tube, with_band(tube, 13, 24, 600), with_band(tube, 13, 24, 630))
+}
+
+fn habit_of(measure: Measure, original: Vase, last: Vase) -> Way? {
+  drift_of(measure, List.filled(3, family_of(original, last))).habit
+}
+
+test "every measure becomes a habit exactly at its threshold, either way" {
+  measure = each(Measure.all)
+  (base, nearly, enough) = edge_of(measure)
+  expect habit_of(measure, base, nearly) is none
+  expect habit_of(measure, nearly, base) is none
+  expect habit_of(measure, base, enough) == :up
+  expect habit_of(measure, enough, base) == :down
+}
+
+test "vases that come once count neither for a habit nor against it" {
+  var morning = Morning(0, [:pear, :moon, :drum, :plum, :thistle, :pear, :moon])
+  for turn in 0..7 {
+    shown = morning.shown_at(turn)
+    made = if 2 <= turn <= 4 { with_band(shown, 0, 0, 200) } else { Vase { ..shown, height: 4000 } }
+    _ = morning.hand_over(turn, made)
+  }
+
+  habits = Map.of(
+    drifts_of(morning).filter(drift => drift.habit is not none),
+    drift => (drift.measure, drift.changes),
+  )
+  expect habits.get(:height) == [1000, 1600] and not habits.has(:foot)
 }
 
 test "the typical change leaves out the families that disagree" {
