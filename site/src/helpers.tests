@@ -19,7 +19,7 @@ pub fn drawn_vase(tab: BrowserTab, selector: Str) -> Vase {
   vase
 }
 
-fn tenths(number: Str) -> Int { number.replace(".", "").to_int() else panic("not a number") }
+pub fn tenths(number: Str) -> Int { number.replace(".", "").to_int() else panic("not a number") }
 
 // Looks at the customer's vase until it's covered again, and returns what was seen.
 pub fn take_a_look(tab: BrowserTab) -> ignorable Vase {
@@ -29,10 +29,22 @@ pub fn take_a_look(tab: BrowserTab) -> ignorable Vase {
   seen
 }
 
+// The lump is 290 mm tall with a radius of 66 mm, so ring 12 is at y = -145.
+pub const wheel = "Clay on the wheel"
+
+pub fn clay_in(tab: BrowserTab) -> Vase { drawn_vase(tab, ".wheel .body") }
+
+pub fn drag(tab: BrowserTab, from: (F64, F64), to: (F64, F64)) {
+  tab.point_at(wheel, from.0, from.1)
+  tab.pointer_down()
+  tab.point_at(wheel, to.0, to.1)
+  tab.pointer_up()
+}
+
 // Shapes the clay by these keys, hands it over, and returns it as it was on the wheel.
 pub fn make_copy(tab: BrowserTab, keys: [Str]) -> ignorable Vase {
-  for key in keys { tab.press_in("Clay on the wheel", key) }
-  made = drawn_vase(tab, ".wheel .body")
+  for key in keys { tab.press_in(wheel, key) }
+  made = clay_in(tab)
   tab.click("Hand it over")
   wait(2s)
   made

@@ -1,27 +1,15 @@
 import test_tabs { BrowserTab, css, open_tab }
-import ../helpers { drawn_vase, take_a_look }
+import ../helpers { clay_in, drag, take_a_look, wheel }
 import ../rules/clay { lump }
 import ../rules/vase { Vase, cylinder }
 
 with test_tabs
-
-// The lump is 290 mm tall with a radius of 66 mm, so ring 12 is at y = -145.
-const wheel = "Clay on the wheel"
 
 fn at_the_wheel() -> BrowserTab {
   tab = open_tab("/")
   tab.click("Open the stall")
   take_a_look(tab)
   tab
-}
-
-fn clay_in(tab: BrowserTab) -> Vase { drawn_vase(tab, ".wheel .body") }
-
-fn drag(tab: BrowserTab, from: (F64, F64), to: (F64, F64)) {
-  tab.point_at(wheel, from.0, from.1)
-  tab.pointer_down()
-  tab.point_at(wheel, to.0, to.1)
-  tab.pointer_up()
 }
 
 // The pointer lands on a screen's pixels, which are about a millimeter wide.
@@ -59,6 +47,12 @@ test "the keys shape the clay, and each step can be undone and redone" {
   tab.press("ctrl+shift+z")
   tab.click("Smooth")
   expect clay_in(tab).radii[13] == 703
+}
+
+test "the down keys lower the hand and the lip" {
+  tab = at_the_wheel()
+  for key in ["shift+down", "down", "left"] { tab.press_in(wheel, key) }
+  expect clay_in(tab).height == 2800 and clay_in(tab).radii[11] == 610
 }
 
 test "a click or a passing pointer leaves the clay alone" {

@@ -1,0 +1,117 @@
+// A copy is followed from the wheel to its return, however it was shaped.
+import test_tabs { BrowserTab, wait }
+import ./helpers { clay_in, drag, drawn_vase, make_copy, open_morning, take_a_look, wheel }
+import ./rules/clay { lump }
+import ./rules/vase { Vase }
+
+with test_tabs
+
+// The pear comes with the first, fourth and seventh customers.
+fn at_the_first_pear() -> BrowserTab {
+  tab = open_morning(Morning(0, [:pear, :moon, :drum, :pear, :moon, :plum, :pear]))
+  take_a_look(tab)
+  tab
+}
+
+// Serves the two customers in between, and returns what the next one shows.
+fn next_pear(tab: BrowserTab) -> Vase {
+  for _ in 0..2 {
+    take_a_look(tab)
+    make_copy(tab, ["left"])
+  }
+
+  take_a_look(tab)
+}
+
+fn hand_over_and_see_again(tab: BrowserTab) -> Vase {
+  make_copy(tab, [])
+  next_pear(tab)
+}
+
+// Returns the clay after a drag, which has to have changed it.
+fn reshape(tab: BrowserTab, from: (F64, F64), to: (F64, F64)) -> ignorable Vase {
+  before = clay_in(tab)
+  drag(tab, from, to)
+  expect clay_in(tab) != before
+  clay_in(tab)
+}
+
+fn pull_bump(tab: BrowserTab) -> ignorable Vase {
+  tab.click("Fingertip")
+  reshape(tab, (66.0, -100.0), (131.0, -100.0))
+}
+
+test "copies that were made by pointer come back in turn, and end up on their shelf" {
+  set_time_limit(120s)
+  tab = at_the_first_pear()
+  reshape(tab, (-66.0, -200.0), (-31.0, -200.0))
+  pull_bump(tab)
+  first = reshape(tab, (0.0, -322.0), (0.0, -359.0))
+  expect hand_over_and_see_again(tab) == first
+
+  tab.click("Trace")
+  second = reshape(tab, (23.0, -290.0), (137.0, 0.0))
+  expect hand_over_and_see_again(tab) == second
+  tab.reload()
+  expect take_a_look(tab) == second
+
+  tab.finger_down(wheel, 66.0, -145.0)
+  tab.finger_move(wheel, 113.0, -145.0)
+  tab.finger_up()
+  third = make_copy(tab, [])
+  shelf = [2, 3, 4].map(place => drawn_vase(tab, "#shelf-pear li:nth-child({place}) .body"))
+  expect shelf == [first, second, third]
+}
+
+test "a smoothed copy comes back smoothed" {
+  tab = at_the_first_pear()
+  rough = pull_bump(tab)
+  tab.click("Smooth")
+  smoothed = clay_in(tab)
+  expect smoothed != rough
+  expect hand_over_and_see_again(tab) == smoothed
+}
+
+test "a copy comes back without the steps that were undone" {
+  tab = at_the_first_pear()
+  kept = pull_bump(tab)
+  reshape(tab, (66.0, -250.0), (20.0, -250.0))
+  tab.click("Smooth")
+  tab.click("Undo")
+  tab.press("ctrl+z")
+  expect clay_in(tab) == kept
+  expect hand_over_and_see_again(tab) == kept
+}
+
+test "clay that's all undone can't be handed over, and once it's redone it comes back" {
+  tab = at_the_first_pear()
+  made = pull_bump(tab)
+  tab.click("Undo")
+  expect clay_in(tab) == lump and tab.is_disabled("Hand it over")
+  tab.click("Redo")
+  expect hand_over_and_see_again(tab) == made
+}
+
+test "a copy that's handed over in the middle of a drag comes back as it was at that moment" {
+  tab = at_the_first_pear()
+  tab.point_at(wheel, 66.0, -100.0)
+  tab.pointer_down()
+  tab.point_at(wheel, 121.0, -100.0)
+  made = clay_in(tab)
+  tab.press_in("Hand it over", "enter")
+  tab.pointer_up()
+
+  // It's too late to undo.
+  tab.press_in("Start over", "ctrl+z")
+  expect drawn_vase(tab, ".sold .body") == made
+  wait(2s)
+  expect next_pear(tab) == made
+  expect clay_in(tab) == lump
+}
+
+test "a copy comes back even if it couldn't be saved" {
+  tab = at_the_first_pear()
+  tab.set_storage_full(true)
+  made = pull_bump(tab)
+  expect hand_over_and_see_again(tab) == made
+}
