@@ -1,7 +1,9 @@
 // A copy is followed from the wheel to its return, however it was shaped.
-import test_tabs { BrowserTab, wait }
+import test_tabs { BrowserTab, css, wait }
+import ./drawing/pot { Glaze }
 import ./helpers { clay_in, drag, drawn_vase, make_copy, open_morning, take_a_look, wheel }
 import ./rules/clay { lump }
+import ./rules/queue { Queue }
 import ./rules/vase { Vase }
 
 with test_tabs
@@ -114,4 +116,25 @@ test "a copy comes back even if it couldn't be saved" {
   tab.set_storage_full(true)
   made = pull_bump(tab)
   expect hand_over_and_see_again(tab) == made
+}
+
+test "neither the glaze nor the customer gives a returning vase away" {
+  // The fourth customer brings back the pear in one morning, and a new vase in the other.
+  queues: List<Queue> = [
+    [:pear, :moon, :drum, :pear, :moon],
+    [:moon, :drum, :pear, :plum, :moon, :drum],
+  ]
+
+  looks = queues.map(lineages => {
+    var morning = Morning(0, lineages)
+    for turn in 0..3 { _ = morning.hand_over(turn, lump) }
+    tab = open_morning(morning)
+    tab.click("Show me")
+    look = (tab.attribute(css(".stand .body"), "fill"), tab.texts(css(".visitor")))
+    tab.close()
+    look
+  })
+
+  expect looks[0] == looks[1]
+  expect looks[0].0 == Glaze.delft.body
 }

@@ -13,6 +13,14 @@ pub fn generations_of(families: [Family]) -> List<List<Vase>> {
 
 // The average of the families' last copies.
 pub fn ideal_of(families: [Family]) -> Vase? {
+  claim (result is none) == families.is_empty()
+  claim if result is some(average) {
+    average.height == families.sum(f => Int(f.last_copy().height)) / families.size
+      and every ring in 0..ring_count {
+        average.radii[ring] == families.sum(f => Int(f.last_copy().radii[ring])) / families.size
+      }
+  }
+
   if families.is_empty() { return none }
 
   lasts = families.map(family => family.last_copy())
@@ -52,6 +60,10 @@ const least_percent = 10
 
 pub fn trend(first_spread: Size, last_spread: Size) -> Trend {
   require first_spread > 0
+
+  // The families drew together, or moved apart, exactly when their spread changed by a tenth.
+  claim (result is :closer(_)) == (10 * last_spread <= 9 * first_spread)
+  claim (result is :further(_)) == (10 * last_spread >= 11 * first_spread)
 
   percent = 100 * (last_spread - first_spread) / first_spread
   if percent <= -least_percent { return :closer(-percent) }

@@ -1,5 +1,5 @@
 // What can be measured about one vase.
-import ./vase { Ring, Vase, centimeter, lip, millimeter }
+import ./vase { Ring, Vase, centimeter, lip, millimeter, ring_count }
 
 pub type Unit = length | percent | count
 
@@ -54,6 +54,13 @@ pub fn bumps_of(vase: Vase) -> List<Ring> {
 
 // The widest bump. Without one it's the widest ring of the lower half, as a flared lip is no belly.
 pub fn belly_of(vase: Vase) -> Ring {
+  spec bumps = bumps_of(vase)
+  claim if bumps.is_empty() {
+    result <= lip / 2 and every ring in 0..=lip / 2 { vase.radii[ring] <= vase.radii[result] }
+  } else {
+    bumps.has(result) and every ring in bumps { vase.radii[ring] <= vase.radii[result] }
+  }
+
   if bumps_of(vase).max_by(ring => vase.radii[ring]) is some(ring) { return ring }
 
   var widest: Ring = lip / 2
@@ -64,12 +71,38 @@ pub fn belly_of(vase: Vase) -> Ring {
   widest
 }
 
+spec fn is_narrow_stretch(vase: Vase, belly: Ring, bottom: Int, top: Int) -> Bool {
+  belly < bottom < top <= lip
+    and every ring in bottom..=top { 5 * vase.radii[ring] <= 3 * vase.radii[belly] }
+}
+
 // The ends of the longest stretch above the belly that's at most three fifths as wide.
 pub fn neck_of(vase: Vase) -> (Ring, Ring)? {
+  claim if result is some(neck) { is_narrow_stretch(vase, belly_of(vase), neck.0, neck.1) }
+  claim every low in 0..=lip {
+    every high in 0..=lip {
+      if is_narrow_stretch(vase, belly_of(vase), low, high) {
+        result is some(neck) and neck.1 - neck.0 >= high - low
+      }
+    }
+  }
+
   belly = belly_of(vase)
   var stretches = List<(Ring, Ring)>()
   var bottom = belly + 1
-  for ring in belly + 1..=lip {
+  for ring in belly + 1..ring_count {
+    invariant belly < bottom <= ring
+    invariant bottom == belly + 1 or 5 * vase.radii[bottom - 1] > 3 * vase.radii[belly]
+    invariant every below in bottom..ring { 5 * vase.radii[below] <= 3 * vase.radii[belly] }
+    invariant every stretch in stretches { is_narrow_stretch(vase, belly, stretch.0, stretch.1) }
+    invariant every low in 0..=lip {
+      every high in 0..ring {
+        if is_narrow_stretch(vase, belly, low, high) {
+          any stretch in stretches { stretch.1 - stretch.0 >= high - low }
+        }
+      }
+    }
+
     if 5 * vase.radii[ring] > 3 * vase.radii[belly] {
       bottom = ring + 1
     } else if ring > bottom {

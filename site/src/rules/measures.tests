@@ -24,6 +24,41 @@ test "a bump has to stand four millimeters proud on both sides" {
   expect bumps_of(vase) == [10]
 }
 
+// The most times that the wall can be followed 4 mm out and then 4 mm in, by any choice of rings.
+fn most_swells(vase: Vase) -> Int {
+  // The most that are over by each ring.
+  var most = [0; 25]
+  for end in 0..25 {
+    for crest in 0..end {
+      most[end] = max(most[end], most[crest])
+      for start in 0..crest {
+        if vase.radii[crest] - 40 >= max(vase.radii[start], vase.radii[end]) {
+          most[end] = max(most[end], most[start] + 1)
+        }
+      }
+    }
+  }
+
+  most[24]
+}
+
+test "the bumps agree with a search of every choice of rings" (vase: Vase, ripples: [u8; 25]) {
+  expect bumps_of(vase).size == most_swells(vase)
+
+  // These swells are all within a few millimeters of counting.
+  var rippled = cylinder(2400, 600)
+  for ring, ripple in ripples { rippled.radii[ring] += 10 * Int(ripple % 8) }
+  expect bumps_of(rippled).size == most_swells(rippled)
+}
+
+test "a vase with no bump has its belly at the widest ring of its lower half" {
+  var cone = cylinder(2400, 200)
+  for ring in 0..25 { cone.radii[ring] = 1000 - 25 * ring }
+
+  // Ring 16 is three fifths as wide as the foot.
+  expect measured(cone) == [800, 0, 2400, 2000, 800, 2000, 42]
+}
+
 test "the antiques have the bumps that one can see" {
   expect Antique.all.map(antique => bumps_of(antique.vase()).size)
     == [1, 2, 2, 1, 1, 1, 1, 3, 1, 2, 1, 1]
