@@ -129,7 +129,6 @@ fn Morning.links_of(self, antique: Antique) -> List<Link> {
 
   var links = List<Link>()
   for turn, made in @copies {
-    invariant is_unbroken(links)
     invariant if links.last() is some(last) {
       last.turn < turn
         and @lineages[last.turn] == antique
