@@ -19,6 +19,7 @@ fn at_the_first_pear() -> BrowserTab {
 fn next_pear(tab: BrowserTab) -> Vase {
   for _ in 0..2 {
     take_a_look(tab)
+    expect clay_in(tab) == lump
     make_copy(tab, ["left"])
   }
 
@@ -108,7 +109,6 @@ test "a copy that's handed over in the middle of a drag comes back as it was at 
   expect drawn_vase(tab, ".sold .body") == made
   wait(2s)
   expect next_pear(tab) == made
-  expect clay_in(tab) == lump
 }
 
 test "a copy comes back even if it couldn't be saved" {

@@ -87,13 +87,22 @@ test "a drift in just half of the families is no habit, and is tallied the way t
   ]
 }
 
-test "the shelves state each threshold" {
+test "the shelves say what each measure is, and state its threshold" {
   tab = open_noon(grand(), slight())
-  for (label, threshold) in [
-    ("Neck", "2.0 cm"), ("Height", "1.5 cm"), ("Belly", "1.0 cm"), ("Mouth", "1.0 cm"),
-    ("Foot", "1.0 cm"), ("Balance", "3 points"),
-  ] {
+  rows = [
+    ("Neck", "at most three fifths as wide.", "2.0 cm"),
+    ("Height", "From the foot to the lip.", "1.5 cm"),
+    ("Belly", "the lower half if there's no bump.", "1.0 cm"),
+    ("Mouth", "The width at the lip.", "1.0 cm"),
+    ("Foot", "The width at the bottom.", "1.0 cm"),
+    ("Balance", "would balance.", "3 points"),
+  ]
+
+  for (label, meaning, threshold) in rows {
     tab.click(role(:tab, label))
-    expect tab.has_text(css(".definition"), "A change of under {threshold} counts as steady.")
+    expect tab.has_text(
+      css(".definition"),
+      "{meaning} A change of under {threshold} counts as steady.",
+    )
   }
 }

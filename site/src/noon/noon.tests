@@ -42,6 +42,7 @@ test "each shelf has a family in order, with each copy's parent dashed over it" 
   expect drawn_vase(tab, "#shelf-moon li:nth-child(3) .body") == cylinder(3000, 720)
   expect tab.texts(css(".strays figcaption")) == ["Hourglass", "Plum vase"]
   expect drawn_vase(tab, ".strays figure:first-of-type .body") == cylinder(2000, 300)
+  expect drawn_vase(tab, ".strays figure:first-of-type .parent") == Antique.drum.vase()
 }
 
 test "a vase on a shelf has the glaze that it was shown in" {
@@ -112,6 +113,14 @@ test "the ideal is the average of the last copies, and each generation has its s
   expect drawn_vase(tab, ".ideal .body") == cylinder(3400, 530)
   expect tab.has_text(css(".ideal"), "34.0 cm tall, and its nearest relative is the trumpet.")
   expect tab.texts(css(".spread"))[1..] == ["Copy 1 5.5 cm", "Copy 2 4.1 cm"]
+}
+
+test "the legend names each outline in its own color" {
+  tab = open_noon()
+  expect tab.texts(css(".legend b")) == ["Pear", "Moon jar", "Pagoda"]
+  expect drawn_vase(tab, ".overlay .line:last-child") == cylinder(3800, 300)
+  expect tab.attribute(css(".overlay .line:last-child"), "stroke") == "#b07d12"
+  expect tab.attribute(css(".legend b:last-child"), "style") == "color: rgb(176, 125, 18);"
 }
 
 test "the replay runs through the generations, until one is chosen" {

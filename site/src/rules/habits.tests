@@ -97,3 +97,10 @@ test "the habit that most families share comes first" {
   expect drifts.map(drift => drift.measure)
     == [:height, :belly, :mouth, :foot, :neck, :bumps, :balance]
 }
+
+test "habits that as many families share are ordered by how many thresholds they span" {
+  // The height grows by 60 mm, or four thresholds, and each width by 50 mm, or five.
+  families = List.filled(3, family_of(tube, cylinder(3000, 750)))
+  drifts = strongest_first(Measure.all.map(measure => drift_of(measure, families)))
+  expect drifts[..4].map(drift => drift.measure) == [:belly, :mouth, :foot, :height]
+}

@@ -24,6 +24,9 @@ expect ideal_of([]) is none and generations_of([]).is_empty()
 
 expect distance(cylinder(2400, 300), cylinder(2400, 500)) == 200
 expect distance(cylinder(2400, 300), cylinder(3600, 300)) == 600
+
+// The gap is 300 across, and runs from 0 to 1200 up. The straight lines average 700.
+expect distance(cylinder(2400, 300), cylinder(3600, 600)) == 700
 expect spread([300, 400, 900].map(radius => cylinder(2400, radius))) == 400
 expect spread([lump]) == 0
 
