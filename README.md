@@ -32,25 +32,50 @@ that you remember, which you can save as a postcard.
 
 ## Its rules
 
-**Every returning vase is exactly your previous copy.** It's proved that handing over a copy records
-it unchanged and leaves the earlier ones alone, that a customer's vase is the latest copy in its
-lineage, or the antique if there's none, and that each generation of a family was copied from the
-one before. That the wheel's clay is what gets recorded, that it survives a reload, and that it's
-drawn faithfully at the same scale are only tested.
+The proofs are about the functions in rules/, and about calls that return. That the page passes them
+the right values, draws and words their answers truly, and doesn't panic is only tested.
 
-**The same lineage never appears twice in a row.** It's proved that in any morning at least two
-other customers come between. The dealer shuffles until a queue passes that check, and a saved one
-is checked as it's read. That the dealer finishes, with the right number of each vase, is only
-tested.
+**Every returning vase is exactly your previous copy.**
 
-**A drift is a habit only when it runs the same way in most lineages.** It's proved that a drift is
-called a habit exactly when more than half of the families moved that way by at least the measure's
-threshold, and never when they all ended as they began. Taking the measures, and finding every
-family and all of its generations, are only tested.
+- *Proved:* Handing over a copy records it unchanged, and nothing that's done to a morning changes
+  its queue or an earlier copy. A customer's vase is the latest copy in its lineage, or the antique
+  if there's none.
+- *Only tested:* The clay on the wheel is what gets recorded, whether it was shaped by mouse, touch
+  or keys, smoothed, undone or redone. It survives a reload, and is drawn faithfully and at the same
+  scale. A tab that has fallen behind neither replaces a copy nor adds its own to another morning.
 
-It's also proved that a pull puts the ring that's held where it's asked to go, within the clay's
-limits, and leaves the height and the clay beyond the tool's reach alone. The rest of the shaping,
-the ideal, the gaps between outlines and all that the page shows are only tested.
+**The same lineage never appears twice in a row.**
+
+- *Checked at run time:* The dealer shuffles until a queue is well spaced, and a saved one is
+  checked as it's read.
+- *Proved:* In any morning that passes that check, at least two other customers come between a
+  lineage's visits.
+- *Only tested:* The dealer finishes, with the right number of each vase.
+
+**A drift is a habit only when it runs the same way in most lineages.**
+
+- *Proved:* Each measure has one verdict. It's a habit exactly when more than half of the lineages
+  that came back moved that way, from the antique to the latest copy, by at least the measure's
+  threshold. There's none if they all ended as they began.
+- *Proved:* Each lineage that came back is a family, once, and no other is. A family has all of its
+  generations in order, from the antique to the latest copy, each copied from the one before. Each
+  vase that was copied just once is listed apart.
+- *Proved:* The belly is at the widest of the bumps that were found, or with none, at the widest
+  ring of the lower half. The neck is the longest stretch above it that's at most three fifths as
+  wide.
+- *Only tested:* The proof about habits takes the measures and their thresholds as given. Finding
+  the bumps, working out each measure's figure, and each threshold's edge are tested. So is the
+  wording of all fourteen habits, on the cards, the shelves and the postcard.
+
+**A morning has at least two families to compare.** That's checked at run time, as a morning is
+dealt or read. That any two antiques start some way apart, which the comparison needs, is tested for
+every pair.
+
+**The rest.** It's proved that a pull puts the ring that's held where it's asked to go, within the
+clay's limits, and leaves the height and the clay beyond the tool's reach alone. It's proved that
+the ideal is the average of the families' last copies, rounded down, and that they count as having
+drawn together or moved apart exactly when their gap changed by a tenth or more. Measuring that gap,
+the order of the habits and the rest of the shaping are only tested.
 
 ## Where the brief was silent
 
@@ -61,6 +86,8 @@ the ideal, the gaps between outlines and all that the page shows are only tested
 - A drift runs from a family's original to its last copy. A change below the threshold that the
   shelves state is steady, and a steady family counts against a habit.
 - The families drew together, or moved apart, if the average gap between them changed by a tenth.
+- A saved morning that's damaged, badly spaced or has fewer than two families leads to the first
+  screen. The game never saves one like that.
 - It's a toy and not an experiment. Two families of three can agree by chance, and every copy starts
   from the same cylinder, so a hurried player will drift toward that.
 
