@@ -102,6 +102,23 @@ test "a copy that another tab has handed over is kept, even if this tab hasn't h
   expect take_a_look(tab) == Antique.moon.vase()
 }
 
+test "a tab that slept on the first screen joins the morning that another has begun" {
+  tab = open_tab("/")
+  var begun = Morning(7, [:gourd, :plum, :drum, :gourd, :plum])
+  _ = begun.hand_over(0, Antique.krater.vase())
+  tab.store(:local, "morning", saved_text(begun), is_heard: false)
+  tab.click("Open the stall")
+  expect progress(tab) == "8:48 Customer 2 of 5"
+}
+
+test "the question about starting over goes when another tab begins a new morning" {
+  first = open_small_morning()
+  first.click("Start over")
+  second = open_tab("/")
+  for button in ["Start over", "Clear it", "Open the stall"] { second.click(button) }
+  expect progress(first) == "8:00 Customer 1 of 12" and not first.is_visible("Clear it")
+}
+
 test "the morning goes on when nothing more can be saved" {
   tab = open_small_morning()
   tab.set_storage_full(true)
