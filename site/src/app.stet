@@ -6,6 +6,9 @@ import ./market/stall { Stall }
 import ./market/welcome { Welcome }
 import ./noon/noon { Noon }
 
+// Only code that checks for another tab's work may save a morning.
+claim never uses Storage.set except [game.hand_over]
+
 type Shortcut = undo | redo
 
 const wheel_shortcuts: List<Command<Shortcut>> = [

@@ -119,6 +119,46 @@ test "the question about starting over goes when another tab begins a new mornin
   expect progress(first) == "8:00 Customer 1 of 12" and not first.is_visible("Clear it")
 }
 
+type Save = open | hand_over | clear | clear_at_noon
+
+// Returns a tab that's one click from saving, and the button to click.
+fn about_to(save: Save) -> (BrowserTab, Text) {
+  match save {
+    :open => (open_tab("/"), "Open the stall")
+    :hand_over => {
+      tab = open_small_morning()
+      take_a_look(tab)
+      tab.press("left")
+      (tab, "Hand it over")
+    }
+    :clear => {
+      tab = open_small_morning()
+      tab.click("Start over")
+      (tab, "Clear it")
+    }
+    :clear_at_noon => {
+      tab = open_saved(small_morning_after(5, 0))
+      tab.click("Start another morning")
+      (tab, "Clear it")
+    }
+  }
+}
+
+fn small_morning_after(served: Int, seed: u32) -> Text {
+  var morning = Morning(seed, [:pear, :moon, :drum, :pear, :moon])
+  for turn in 0..served { _ = morning.hand_over(turn, Antique.krater.vase()) }
+  saved_text(morning)
+}
+
+test "nothing that a tab saves replaces a copy that it hasn't heard of" {
+  (tab, button) = about_to(each(Save.all))
+  unheard = small_morning_after(each(1, 4), each(0, 7))
+  tab.store(:local, "morning", unheard, is_heard: false)
+  tab.click(button)
+  expect tab.stored(:local, "morning") == unheard
+  expect tab.is_visible("Show me")
+}
+
 test "the morning goes on when nothing more can be saved" {
   tab = open_small_morning()
   tab.set_storage_full(true)
