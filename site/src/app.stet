@@ -7,7 +7,7 @@ import ./market/welcome { Welcome }
 import ./noon/noon { Noon }
 
 // Only code that checks for another tab's work may save a morning.
-claim never uses Storage.set except [game.hand_over]
+claim never uses Storage.set except [game.replace_morning]
 
 type Shortcut = undo | redo
 

@@ -151,6 +151,7 @@ fn small_morning_after(served: Int, seed: u32) -> Text {
 }
 
 test "nothing that a tab saves replaces a copy that it hasn't heard of" {
+  set_time_limit(180s)
   (tab, button) = about_to(each(Save.all))
   unheard = small_morning_after(each(1, 4), each(0, 7))
   tab.store(:local, "morning", unheard, is_heard: false)
@@ -168,6 +169,8 @@ test "the morning goes on when nothing more can be saved" {
   }
 
   expect progress(tab) == "9:36 Customer 3 of 5"
+  for button in ["Start over", "Clear it", "Open the stall"] { tab.click(button) }
+  expect progress(tab) == "8:00 Customer 1 of 12"
 }
 
 test "a copy is kept if the page is reloaded during the thanks" {

@@ -14,7 +14,7 @@ pub type Phase = asking | showing | shaping | thanking
 data Saved { morning: Morning? = none }
 Saved is Json
 
-live saved = storage.slot("morning", Saved {}, on.outside_change: start_visit())
+live saved = storage.slot("morning", Saved {}, on.outside_change: follow_other_tab())
 
 pub var phase = Phase.asking
 
@@ -23,14 +23,25 @@ pub live today = @saved.value.morning
 // A copy is saved as soon as it's handed over, while its customer is still saying thanks.
 pub live turn = max((@today?.turn() else 0) - (if @phase == :thanking { 1 } else { 0 }), 0)
 
+// Returns false if `seen` is no longer the saved morning. This tab then catches up with the one
+// that changed it, and overwrites nothing.
+fn replace_morning(seen: Morning?, next: Morning?) -> ignorable Bool {
+  @saved.change(it => {
+    if it.morning != seen { return false }
+    it.morning = next
+    true
+  })
+}
+
 pub fn open_stall(length: Length) {
   start_visit()
-  @saved.set(Saved { morning: Morning.deal(length, u32.wrap(Random.below(1 << 32))) })
+  replace_morning(none, Morning.deal(length, u32.wrap(Random.below(1 << 32))))
 }
 
 pub action ask_to_start_over() {
   skip if running
 
+  asked_about = @today
   detail = "The vases that you've made this morning will be lost."
   if await dialog.confirm(
     "Clear the stall?",
@@ -39,8 +50,13 @@ pub action ask_to_start_over() {
     is_destructive: true,
   ) {
     start_visit()
-    @saved.set(Saved {})
+    replace_morning(asked_about, none)
   }
+}
+
+fn follow_other_tab() {
+  ask_to_start_over.stop()
+  start_visit()
 }
 
 fn start_visit() {
@@ -61,13 +77,8 @@ pub action look() {
 pub action hand_over() {
   skip if running
 
-  // Another tab may have begun a new morning, and the copy only belongs to the one that was seen.
-  (seen, served, made) = (@today, @turn, potter.shape)
-  is_taken = @saved.change(it => {
-    it.morning == seen and edit it.morning is some(morning) and morning.hand_over(served, made)
-  })
-
-  if is_taken {
+  var morning = @today else return
+  if morning.hand_over(@turn, potter.shape) and replace_morning(@today, morning) {
     @phase = :thanking
     await sleep(farewell)
   }

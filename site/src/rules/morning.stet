@@ -66,8 +66,7 @@ pub fn Morning.shown_at(self, turn: Size) -> Vase {
   }
 }
 
-// Records the copy that was made for a turn. Returns false if that customer isn't the one at the
-// stall, as when another tab has served them already.
+// Records the copy that was made for a turn. Returns false if that customer isn't at the stall.
 pub fn Morning.hand_over(edit self, turn: Int, made: Vase) -> Bool {
   claim result == (turn == old @copies.size and turn < old @lineages.size)
   claim @copies == if result { old @copies + [made] } else { old @copies }
