@@ -68,6 +68,22 @@ test "a flared lip isn't taken for the belly" {
   expect Measure.belly.of(Antique.trumpet.vase()) == 1320
 }
 
+test "a bottle that's given a flat base keeps its belly and its neck" {
+  var bottle = Antique.bottle.vase()
+  for ring in 0..4 { bottle.radii[ring] = 1160 }
+
+  expect (Measure.belly.of(bottle), Measure.neck.of(bottle)) == (2360, 2190)
+}
+
+test "a trumpet's belly isn't found at its rim, or at its foot once it's been flattened" {
+  var rolled = Antique.trumpet.vase()
+  rolled.radii[24] = 800
+  var flattened = Antique.trumpet.vase()
+  for ring in 3..=13 { flattened.radii[ring] = 400 }
+
+  expect (Measure.belly.of(rolled), Measure.belly.of(flattened)) == (1320, 800)
+}
+
 test "a neck is above the belly, and narrower" (vase: Vase) {
   (bottom, top) = neck_of(vase) else return
   expect belly_of(vase) < bottom < top
