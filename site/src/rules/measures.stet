@@ -52,6 +52,10 @@ pub fn bumps_of(vase: Vase) -> List<Ring> {
   bumps
 }
 
+// The body is all but the bottom and top eighths, which belong to the foot and the rim.
+const body_bottom = lip / 8
+const body_top = lip - lip / 8
+
 // The widest bump. Without one it's the widest ring of the lower half, as a flared lip is no belly.
 pub fn belly_of(vase: Vase) -> Ring {
   spec bumps = bumps_of(vase)
@@ -60,6 +64,10 @@ pub fn belly_of(vase: Vase) -> Ring {
   } else {
     bumps.has(result) and every ring in bumps { vase.radii[ring] <= vase.radii[result] }
   }
+
+  // Neither the foot nor the rim is taken for the belly, and nor is a ripple on a wider body.
+  claim body_bottom <= result <= body_top
+  claim every ring in body_bottom..=lip / 2 { vase.radii[ring] <= vase.radii[result] }
 
   if bumps_of(vase).max_by(ring => vase.radii[ring]) is some(ring) { return ring }
 

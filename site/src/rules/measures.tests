@@ -84,6 +84,17 @@ test "a trumpet's belly isn't found at its rim, or at its foot once it's been fl
   expect (Measure.belly.of(rolled), Measure.belly.of(flattened)) == (1320, 800)
 }
 
+test "a copy that has only its foot and rim wrong has a steady belly" (
+  antique: Antique,
+  other: Vase,
+) {
+  var made = antique.vase()
+  for ring in [0, 1, 2, 22, 23, 24] { made.radii[ring] = other.radii[ring] }
+
+  change = Measure.belly.of(made) - Measure.belly.of(antique.vase())
+  expect change.abs() < Measure.belly.least_change
+}
+
 test "a neck is above the belly, and narrower" (vase: Vase) {
   (bottom, top) = neck_of(vase) else return
   expect belly_of(vase) < bottom < top
