@@ -92,7 +92,7 @@ test "the shelves say what each measure is, and state its threshold" {
   rows = [
     ("Neck", "at most three fifths as wide.", "2.0 cm"),
     ("Height", "From the foot to the lip.", "1.5 cm"),
-    ("Belly", "the lower half if there's no bump.", "1.0 cm"),
+    ("Belly", "leaving out the foot and rim.", "1.0 cm"),
     ("Mouth", "The width at the lip.", "1.0 cm"),
     ("Foot", "The width at the bottom.", "1.0 cm"),
     ("Balance", "would balance.", "3 points"),

@@ -7,7 +7,7 @@ pub table definition(measure: Measure) -> Str {
   :neck    => "The longest stretch above the belly that's at most three fifths as wide."
   :bumps   => "The places where the wall swells out and turns back in, including the belly."
   :height  => "From the foot to the lip."
-  :belly   => "The width of the widest bump, or of the lower half if there's no bump."
+  :belly   => "The widest bump, or the lower half if that's wider, leaving out the foot and rim."
   :mouth   => "The width at the lip."
   :foot    => "The width at the bottom."
   :balance => "How far up its height a paper cutout of the vase would balance."

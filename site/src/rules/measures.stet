@@ -56,23 +56,22 @@ pub fn bumps_of(vase: Vase) -> List<Ring> {
 const body_bottom = lip / 8
 const body_top = lip - lip / 8
 
-// The widest bump. Without one it's the widest ring of the lower half, as a flared lip is no belly.
+// The widest bump below the rim, unless the body's lower half is wider. Higher up only a bump
+// counts, as a flared mouth is no belly.
 pub fn belly_of(vase: Vase) -> Ring {
-  spec bumps = bumps_of(vase)
-  claim if bumps.is_empty() {
-    result <= lip / 2 and every ring in 0..=lip / 2 { vase.radii[ring] <= vase.radii[result] }
-  } else {
-    bumps.has(result) and every ring in bumps { vase.radii[ring] <= vase.radii[result] }
-  }
+  claim body_bottom <= result <= lip / 2 or bumps_of(vase).has(result)
+  claim every ring in bumps_of(vase) { ring > body_top or vase.radii[ring] <= vase.radii[result] }
 
-  // Neither the foot nor the rim is taken for the belly, and nor is a ripple on a wider body.
-  claim body_bottom <= result <= body_top
+  // The rim is never taken for the belly, and nor is a ripple on a wider body.
+  claim result <= body_top
   claim every ring in body_bottom..=lip / 2 { vase.radii[ring] <= vase.radii[result] }
 
-  if bumps_of(vase).max_by(ring => vase.radii[ring]) is some(ring) { return ring }
-
   var widest: Ring = lip / 2
-  for ring in reverse 0..lip / 2 {
+  for ring in bumps_of(vase) {
+    if ring <= body_top and vase.radii[ring] > vase.radii[widest] { widest = ring }
+  }
+
+  for ring in reverse body_bottom..lip / 2 {
     if vase.radii[ring] > vase.radii[widest] { widest = ring }
   }
 

@@ -51,12 +51,12 @@ test "the bumps agree with a search of every choice of rings" (vase: Vase, rippl
   expect bumps_of(rippled).size == most_swells(rippled)
 }
 
-test "a vase with no bump has its belly at the widest ring of its lower half" {
+test "a vase with no bump has its belly at the widest ring of its lower body" {
   var cone = cylinder(2400, 200)
   for ring in 0..25 { cone.radii[ring] = 1000 - 25 * ring }
 
-  // Ring 16 is three fifths as wide as the foot.
-  expect measured(cone) == [800, 0, 2400, 2000, 800, 2000, 42]
+  // The body begins at ring 3, and ring 18 is the first that's under three fifths as wide.
+  expect measured(cone) == [600, 0, 2400, 1850, 800, 2000, 42]
 }
 
 test "the antiques have the bumps that one can see" {
@@ -89,7 +89,10 @@ test "a copy that has only its foot and rim wrong has a steady belly" (
   other: Vase,
 ) {
   var made = antique.vase()
-  for ring in [0, 1, 2, 22, 23, 24] { made.radii[ring] = other.radii[ring] }
+  for ring in 22..25 { made.radii[ring] = other.radii[ring] }
+
+  // The foot is straight or flared. One that swelled and turned back in would be a low belly.
+  for ring, radius in other.radii[..3].sorted().reversed() { made.radii[ring] = radius }
 
   change = Measure.belly.of(made) - Measure.belly.of(antique.vase())
   expect change.abs() < Measure.belly.least_change
