@@ -104,4 +104,12 @@ test "a neck is above the belly, and narrower" (vase: Vase) {
   expect vase.radii[bottom..top + 1].all(radius => radius < vase.radii[belly_of(vase)])
 }
 
+test "a cone balances where its trapezoid does" {
+  var cone = cylinder(2400, 120)
+  for ring in 0..25 { cone.radii[ring] = 1320 - 50 * ring }
+
+  // That's (1320 + 2 × 120) / (3 × (1320 + 120)) of the way up.
+  expect Measure.balance.of(cone) == 36
+}
+
 expect [14, 15, -14, -15].map(total => rounded_quotient(total, 10)) == [1, 2, -1, -2]
