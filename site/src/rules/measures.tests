@@ -112,4 +112,17 @@ test "a cone balances where its trapezoid does" {
   expect Measure.balance.of(cone) == 36
 }
 
+test "the balance agrees with a cutout that's weighed in thin strips" (vase: Vase) {
+  var weight = 0.0, moment = 0.0
+  for strip in 0..2400 {
+    (below, above) = (F64(vase.radii[strip / 100]), F64(vase.radii[strip / 100 + 1]))
+    width = below + (above - below) * (F64(strip % 100) + 0.5) / 100.0
+    weight += width
+    moment += width * (F64(strip) + 0.5) / 2400.0
+  }
+
+  // The figure is rounded to a whole percent.
+  expect (F64(Measure.balance.of(vase)) - 100.0 * moment / weight).abs() < 0.501
+}
+
 expect [14, 15, -14, -15].map(total => rounded_quotient(total, 10)) == [1, 2, -1, -2]
