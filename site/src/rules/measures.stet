@@ -122,10 +122,15 @@ pub fn neck_of(vase: Vase) -> (Ring, Ring)? {
 
 // How high the middle of the silhouette's area is, as a percentage of the height.
 fn balance_of(vase: Vase) -> Int {
-  var moment = 0
-  for ring, radius in vase.radii { moment += ring * radius }
+  // There's a trapezoid between each two rings. Both sums are six times too large, to stay whole.
+  var area = 0, moment = 0
+  for ring in 0..lip {
+    (below, above) = (vase.radii[ring], vase.radii[ring + 1])
+    area += 3 * (below + above)
+    moment += 3 * (below + above) * ring + below + 2 * above
+  }
 
-  rounded_quotient(100 * moment, lip * vase.radii.sum(radius => Int(radius)))
+  rounded_quotient(100 * moment, lip * area)
 }
 
 // Halves are rounded away from zero.

@@ -11,7 +11,7 @@ test "a bottle whose rings are a centimeter apart" {
   var bottle = cylinder(2400, 200)
   for ring, radius in [500, 800, 1000, 800, 601, 600] { bottle.radii[ring] = radius }
 
-  // Its neck runs from ring 5 to the lip, and its balance is 67,604 / 8,101 / 24.
+  // Its neck runs from ring 5 to the lip, and its balance is 65,254 / 7,751 / 24.
   expect measured(bottle) == [1900, 1, 2400, 2000, 400, 1000, 35]
 }
 
@@ -56,7 +56,7 @@ test "a vase with no bump has its belly at the widest ring of its lower body" {
   for ring in 0..25 { cone.radii[ring] = 1000 - 25 * ring }
 
   // The body begins at ring 3, and ring 18 is the first that's under three fifths as wide.
-  expect measured(cone) == [600, 0, 2400, 1850, 800, 2000, 42]
+  expect measured(cone) == [600, 0, 2400, 1850, 800, 2000, 43]
 }
 
 test "the antiques have the bumps that one can see" {
