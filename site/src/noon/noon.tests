@@ -181,6 +181,15 @@ test "the smallest morning that's accepted has a whole noon" {
   expect tab.texts(css(".trend")) == ["In your hands, the families drew 100% closer together."]
 }
 
+test "the trend runs to the last copies, even if one family is longer than another" {
+  var morning = Morning(0, [:pear, :moon, :drum, :pear, :moon, :plum, :pear])
+  for turn in 0..6 { _ = morning.hand_over(turn, morning.shown_at(turn)) }
+  _ = morning.hand_over(6, Antique.moon.vase())
+
+  expect open_morning(morning).texts(css(".trend"))
+    == ["In your hands, the families drew 100% closer together."]
+}
+
 test "a tab that slept at noon wakes up to a shorter morning that another has finished" {
   tab = open_flawless_noon()
   tab.store(:local, "morning", saved_text(flawless_morning(:short, 2)))
