@@ -6,6 +6,11 @@ import ./vase { Vase, ring_count }
 
 // Each family's vase in each generation, beginning with the originals.
 pub fn generations_of(families: [Family]) -> List<List<Vase>> {
+  claim if not families.is_empty() {
+    result.first() == families.map(family => family.original())
+      and result.last() == families.map(family => family.last_copy())
+  }
+
   lines = families.map(family => family.vases())
   depth = lines.map(line => line.size).min() else 0
   List.filled_by(depth, generation => lines.map(line => line[generation]))
