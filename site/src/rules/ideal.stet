@@ -4,7 +4,8 @@ import ./clay { lump }
 import ./morning { Family }
 import ./vase { Vase, ring_count }
 
-// Each family's vase in each generation, beginning with the originals.
+// Each family's vase in each generation, beginning with the originals. A family that ends sooner
+// than the others stays at its last copy.
 pub fn generations_of(families: [Family]) -> List<List<Vase>> {
   claim if not families.is_empty() {
     result.first() == families.map(family => family.original())
@@ -12,8 +13,8 @@ pub fn generations_of(families: [Family]) -> List<List<Vase>> {
   }
 
   lines = families.map(family => family.vases())
-  depth = lines.map(line => line.size).min() else 0
-  List.filled_by(depth, generation => lines.map(line => line[generation]))
+  depth = lines.map(line => line.size).max() else 0
+  List.filled_by(depth, generation => lines.map(line => line[min(generation, line.size - 1)]))
 }
 
 // The average of the families' last copies.
