@@ -111,6 +111,14 @@ test "a copy that's handed over in the middle of a drag comes back as it was at 
   expect next_pear(tab) == made
 }
 
+test "a half-made copy outlasts a reload, with no second look, and comes back" {
+  tab = at_the_first_pear()
+  made = pull_bump(tab)
+  tab.reload()
+  expect not tab.is_visible("Show me")
+  expect hand_over_and_see_again(tab) == made
+}
+
 test "a copy comes back even if it couldn't be saved" {
   tab = at_the_first_pear()
   tab.set_storage_full(true)
