@@ -1,7 +1,9 @@
 // A copy is followed from the wheel to its return, however it was shaped.
-import test_tabs { BrowserTab, css, wait }
+import test_tabs { BrowserTab, css, open_tab, wait }
 import ./drawing/pot { Glaze }
-import ./helpers { clay_in, drag, drawn_vase, make_copy, open_morning, take_a_look, wheel }
+import ./helpers {
+  clay_in, drag, drawn_vase, make_copy, open_morning, saved_text, take_a_look, wheel,
+}
 import ./rules/clay { lump }
 import ./rules/queue { Queue }
 import ./rules/vase { Vase }
@@ -117,6 +119,52 @@ test "a half-made copy outlasts a reload, with no second look, and comes back" {
   tab.reload()
   expect not tab.is_visible("Show me")
   expect hand_over_and_see_again(tab) == made
+}
+
+type Work = pull | trace | knob | keys | smooth | undo | redo
+
+test "whatever was last done to the clay is there in the next tab to be opened" {
+  set_time_limit(120s)
+  var tab = at_the_first_pear()
+  for work in Work.all {
+    match work {
+      :pull => pull_bump(tab)
+      :trace => {
+        tab.click("Trace")
+        reshape(tab, (30.0, -290.0), (50.0, -200.0))
+      }
+      :knob => reshape(tab, (0.0, -322.0), (0.0, -359.0))
+      :keys => tab.press("left")
+      :smooth => tab.click("Smooth")
+      :undo => for key in ["left", "left", "ctrl+z"] { tab.press(key) }
+      :redo => for key in ["left", "ctrl+z", "ctrl+shift+z"] { tab.press(key) }
+    }
+
+    left = clay_in(tab)
+    tab.close()
+    tab = open_tab("/")
+    expect tab.is_visible(wheel) and clay_in(tab) == left
+  }
+}
+
+test "clay that was left on the wheel isn't offered to another customer, or in another morning" {
+  tab = at_the_first_pear()
+  make_copy(tab, ["left"])
+  tab.reload()
+  expect tab.is_visible("Show me")
+  tab.store(:local, "morning", saved_text(Morning(7, [:gourd, :plum, :drum, :gourd, :plum])))
+  tab.reload()
+  take_a_look(tab)
+  expect clay_in(tab) == lump
+}
+
+test "a second tab that only looks leaves the first one's clay alone" {
+  first = at_the_first_pear()
+  second = open_tab("/")
+  made = pull_bump(first)
+  take_a_look(second)
+  first.reload()
+  expect first.is_visible(wheel) and clay_in(first) == made
 }
 
 test "a copy comes back even if it couldn't be saved" {
