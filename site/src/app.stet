@@ -1,5 +1,6 @@
 import widgets/dialog
 import widgets/shortcuts { Command }
+import ./draft
 import ./game
 import ./market/potter
 import ./market/stall { Stall }
@@ -7,7 +8,7 @@ import ./market/welcome { Welcome }
 import ./noon/noon { Noon }
 
 // Only code that checks for another tab's work may save a morning.
-claim never uses Storage.set except [game.replace_morning]
+claim never uses Storage.set except [game.replace_morning, draft.keep]
 
 type Shortcut = undo | redo
 

@@ -2,6 +2,7 @@
 import json { Json }
 import storage
 import widgets/dialog
+import ./draft
 import ./market/potter
 import ./rules/morning { Morning }
 import ./rules/queue { Length }
@@ -71,6 +72,19 @@ pub action look() {
   potter.take_fresh_clay()
   @phase = :showing
   await sleep(glimpse)
+  @phase = :shaping
+}
+
+task keep_draft {
+  run while @phase == :shaping and potter.has_been_worked
+  restart on potter.settled
+
+  draft.keep(@today else panic("clay is only shaped during a morning"), potter.settled)
+}
+
+task resume_draft {
+  morning = @today else return
+  potter.take_up(draft.left_in(morning) else return)
   @phase = :shaping
 }
 

@@ -5,7 +5,8 @@ import ../rules/vase { Ring, Vase, lip, nearest_ring }
 
 data Stroke { grip: Grip, path: List<Spot> }
 
-var settled = lump
+// The clay as it was before any stroke that's under way.
+pub var settled = lump
 var stroke: Stroke? = none
 var history = undo.History<Vase>.new()
 
@@ -23,6 +24,7 @@ pub live is_stroking = @stroke is not none
 pub live is_untouched = @shape == lump
 pub live can_undo = @history.can_undo()
 pub live can_redo = @history.can_redo()
+pub live has_been_worked = @can_undo or @can_redo
 
 pub fn take_fresh_clay() {
   @settled = lump
@@ -30,6 +32,9 @@ pub fn take_fresh_clay() {
   @hand = lip / 2
   @history.clear()
 }
+
+// Clay from an earlier tab comes as one step, so Undo leads back to the lump.
+pub fn take_up(clay: Vase) { settle(clay) }
 
 pub fn choose(chosen: Tool) { @tool = chosen }
 pub fn move_hand(ring: Int) { @hand = nearest_ring(ring) }

@@ -1,0 +1,25 @@
+// The copy that's half made, which is saved so that it outlasts its tab. It has a slot of its own,
+// since a change to the saved morning ends the visit in every other tab.
+import json { Json }
+import storage
+import ./rules/morning { Morning }
+import ./rules/vase { Vase }
+
+data Draft { seed: u32, turn: Int, clay: Vase }
+Draft is Json
+
+data Saved { draft: Draft? = none }
+Saved is Json
+
+// The morning's own save tells the player if there's no room, so each stroke needn't.
+live saved = storage.slot("draft", Saved {}, shows_notice: false)
+
+pub fn keep(morning: Morning, clay: Vase) {
+  @saved.set(Saved { draft: Draft { seed: morning.seed, turn: morning.turn(), clay } })
+}
+
+// The clay that was being shaped for the customer who's now at the stall.
+pub fn left_in(morning: Morning) -> Vase? {
+  draft = try @saved.value.draft
+  if draft.seed == morning.seed and draft.turn == morning.turn() { draft.clay } else { none }
+}
