@@ -55,6 +55,19 @@ test "the down keys lower the hand and the lip" {
   expect clay_in(tab).height == 2800 and clay_in(tab).radii[11] == 610
 }
 
+test "the arrows still shape the clay after a tool is chosen" {
+  tab = at_the_wheel()
+  tab.press_in("Fingertip", "enter")
+  tab.press("right")
+  expect clay_in(tab).radii[12] == 710
+}
+
+test "the keys are still explained on a laptop that's zoomed to 150%" {
+  tab = at_the_wheel()
+  tab.resize(853, 480)
+  expect tab.is_visible(css("#wheel-keys"))
+}
+
 test "a click or a passing pointer leaves the clay alone" {
   tab = at_the_wheel()
   drag(tab, (20.0, -100.0), (20.0, -100.0))
