@@ -1,5 +1,5 @@
 import json
-import test_tabs { BrowserTab, css, open_blank_tab, wait }
+import test_tabs { BoundingBox, BrowserTab, css, open_blank_tab, wait }
 import ./rules/clay { lump }
 import ./rules/morning { Morning }
 import ./rules/vase { Vase }
@@ -59,3 +59,16 @@ pub fn open_saved(saved: Str) -> BrowserTab {
 
 pub fn saved_text(morning: Morning) -> Text { "\{\"morning\":{json.encode(morning)}}" }
 pub fn open_morning(morning: Morning) -> BrowserTab { open_saved(saved_text(morning)) }
+
+// Phones, tablets and laptops, held either way or zoomed in.
+pub const windows: List<(Int, Int)> = [
+  (320, 568), (360, 640), (640, 720), (820, 1180), (1000, 900), (568, 320), (667, 375), (853, 480),
+  (700, 540), (800, 600), (1024, 768), (1280, 800),
+]
+
+pub fn encloses(outer: BoundingBox, inner: BoundingBox) -> Bool {
+  outer.x <= inner.x
+    and inner.x + inner.width <= outer.x + outer.width
+    and outer.y <= inner.y
+    and inner.y + inner.height <= outer.y + outer.height
+}

@@ -1,5 +1,5 @@
 import test_tabs { BrowserTab, css, open_tab }
-import ../helpers { clay_in, drag, take_a_look, wheel }
+import ../helpers { clay_in, drag, drawn_vase, encloses, take_a_look, wheel, windows }
 import ../rules/clay { lump }
 import ../rules/vase { Vase, cylinder }
 
@@ -66,6 +66,38 @@ test "the keys are still explained on a laptop that's zoomed to 150%" {
   tab = at_the_wheel()
   tab.resize(853, 480)
   expect tab.is_visible(css("#wheel-keys"))
+}
+
+test "an arrow moves the wall one step, whichever control has the focus" {
+  tab = at_the_wheel()
+  controls = [wheel, "Palm", "Fingertip", "Trace", "Smooth", "Undo", "Hand it over", "Start over"]
+  for presses, control in controls {
+    tab.press_in(control, "right")
+    expect clay_in(tab).radii[12] == 710 + 50 * presses
+  }
+
+  // Neither a dialog's keys nor those pressed after the sale reach the clay.
+  made = clay_in(tab)
+  tab.click("Start over")
+  tab.press("right")
+  tab.click("Cancel")
+  tab.click("Hand it over")
+  tab.press_in("Start over", "right")
+  expect drawn_vase(tab, ".sold .body") == made
+}
+
+test "the keys are explained in a window of any size, and the panel has room for them" {
+  set_time_limit(120s)
+  tab = at_the_wheel()
+  tab.click("Fingertip")
+  for (across, down) in windows {
+    tab.resize(across, down)
+    expect tab.is_visible(css("#wheel-keys"))
+    panel = tab.bounding_box(css(".panel"))
+    expect encloses(panel, tab.bounding_box("Hand it over"))
+    expect encloses(tab.bounding_box(css(".stall")), panel)
+    expect not panel.overlaps(tab.bounding_box(css("header")))
+  }
 }
 
 test "a click or a passing pointer leaves the clay alone" {
