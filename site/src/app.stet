@@ -5,6 +5,7 @@ import ./game
 import ./market/potter
 import ./market/stall { Stall }
 import ./market/welcome { Welcome }
+import ./market/wheel
 import ./noon/noon { Noon }
 
 // Only code that checks for another tab's work may save a morning.
@@ -22,6 +23,7 @@ var listener = shortcuts.Listener()
 fn press_key(event: KeyEvent) {
   if game.phase != :shaping { return }
 
+  wheel.press_key(event)
   match @listener.press(event, wheel_shortcuts) else return {
     :undo => potter.step_back()
     :redo => potter.step_forward()

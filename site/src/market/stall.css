@@ -1,4 +1,5 @@
 .stall {
+  --room-for-keys: 2rem;
   position: relative;
   isolation: isolate;
   display: grid;
@@ -8,7 +9,7 @@
     "counter counter counter counter counter" 11dvh
     / 1fr minmax(0, 22rem) min(40vw, 64dvh) minmax(17rem, 22rem) 1fr;
   height: 100dvh;
-  min-height: 20rem;
+  min-height: calc(20rem + var(--room-for-keys));
   overflow: clip;
 }
 
@@ -58,6 +59,10 @@ header button { justify-self: end; width: auto; padding-block: 0.5rem; font-size
 @keyframes burn { to { scale: 0 1 } }
 @keyframes leave { to { translate: -220px 0; opacity: 0 } }
 
+@media (pointer: coarse) and (max-width: 600px), (pointer: coarse) and (max-height: 520px) {
+  .stall { --room-for-keys: 0rem }
+}
+
 @media (max-height: 520px) {
   .stall { grid-template-rows: auto minmax(0, 1fr) 1.3rem }
   .stage { margin-top: 0 }
@@ -67,8 +72,8 @@ header button { justify-self: end; width: auto; padding-block: 0.5rem; font-size
 
 @media (max-aspect-ratio: 5/4) {
   .stall {
-    grid-template: "header" auto "visitor" auto "stage" minmax(0, 1fr) "counter" 15rem / minmax(0, 1fr);
-    min-height: 38rem;
+    grid-template: "header" auto "visitor" auto "stage" minmax(0, 1fr) "counter" calc(15rem + var(--room-for-keys)) / minmax(0, 1fr);
+    min-height: calc(38rem + var(--room-for-keys));
   }
   header { display: flex; justify-content: space-between }
   h1, .roomy-only { display: none }

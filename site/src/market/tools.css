@@ -18,8 +18,12 @@
 .hint { margin: 0; color: var(--faded-ink); font-size: 0.875rem; line-height: 1.4 }
 .keys { font-size: 0.78rem }
 
-@media (max-width: 860px), (max-height: 520px) {
+/* Only a phone does without the keys. A small window may be a laptop's that's zoomed in. */
+@media (pointer: coarse) and (max-width: 600px), (pointer: coarse) and (max-height: 520px) {
   .keys { display: none }
+}
+
+@media (max-width: 860px), (max-height: 520px) {
   .tools svg { width: 1.2rem }
 }
 

@@ -33,7 +33,8 @@ fn grip_at(spot: Spot) -> Grip {
   if from_knob <= knob_reach { :top } else { :wall(potter.tool) }
 }
 
-fn press_key(event: KeyEvent) {
+// The page passes on every key while there's clay to shape, wherever the focus is.
+pub fn press_key(event: KeyEvent) {
   if event.alt or event.ctrl or event.meta { return }
 
   match event.key {
@@ -86,7 +87,6 @@ pub view Wheel() {
     on.pointermove={move(event)}
     on.pointerup={if event.id == @pointer { potter.end_stroke() }}
     on.pointercancel={if event.id == @pointer { potter.cancel_stroke() }}
-    on.keydown={press_key(event)}
   >
     <WheelHead/>
     <Pot vase={potter.shape} glaze={:wet_clay}/>

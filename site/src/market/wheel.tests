@@ -1,4 +1,4 @@
-import test_tabs { BrowserTab, css, open_tab }
+import test_tabs { BrowserTab, css, open_blank_tab, open_tab }
 import ../helpers { clay_in, drag, drawn_vase, encloses, take_a_look, wheel, windows }
 import ../rules/clay { lump }
 import ../rules/vase { Vase, cylinder }
@@ -97,6 +97,20 @@ test "the keys are explained in a window of any size, and the panel has room for
     expect encloses(panel, tab.bounding_box("Hand it over"))
     expect encloses(tab.bounding_box(css(".stall")), panel)
     expect not panel.overlaps(tab.bounding_box(css("header")))
+  }
+}
+
+test "a phone has no hint about the keys, and its panel fits either way up" {
+  tab = open_blank_tab()
+  tab.add_touch_screen()
+  tab.visit("/")
+  tab.click("Open the stall")
+  take_a_look(tab)
+  for (across, down) in [(360, 640), (568, 320)] {
+    tab.resize(across, down)
+    panel = tab.bounding_box(css(".panel"))
+    expect not tab.is_visible(css("#wheel-keys"))
+    expect encloses(panel, tab.bounding_box("Hand it over")) and panel.y + panel.height <= F64(down)
   }
 }
 
