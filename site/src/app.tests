@@ -196,6 +196,12 @@ test "on any screen, the vase and the clay are at one scale, and the last button
   }
 }
 
+test "a customer's words can be read on a small phone that's on its side" {
+  tab = open_small_morning()
+  tab.resize(568, 320)
+  expect not tab.overflows_horizontally(css(".speech"))
+}
+
 test "random clicks, keys and reloads break nothing" {
   set_time_limit(120s)
   open_small_morning().run_random_steps(60)
