@@ -1,6 +1,7 @@
 import json
 import test_tabs { BrowserTab, css, open_tab, wait }
-import ./helpers { drawn_vase, make_copy, open_saved, saved_text, take_a_look }
+import ./helpers { drawn_vase, encloses, make_copy, open_saved, saved_text, take_a_look, windows }
+import ./market/customers { Customer }
 import ./rules/antiques { Antique }
 import ./rules/clay { lump }
 import ./rules/morning { Morning }
@@ -200,6 +201,20 @@ test "a customer's words can be read on a small phone that's on its side" {
   tab = open_small_morning()
   tab.resize(568, 320)
   expect not tab.overflows_horizontally(css(".speech"))
+}
+
+test "in a window of any size, the customer with the most to say is seen and can be read" {
+  set_time_limit(120s)
+  talker = Customer.all.max_by(customer => customer.request().size) else panic("there are some")
+  tab = open_saved(small_morning_after(0, u32(Int(talker))))
+  tab.set_reduced_motion(true)
+  for (across, down) in windows {
+    tab.resize(across, down)
+    expect not tab.overflows_horizontally(css("html, .speech"))
+    expect encloses(tab.bounding_box(css(".visitor")), tab.bounding_box(css("blockquote")))
+    figure = tab.bounding_box(css(".figure"))
+    expect min(figure.width, figure.height) >= 60.0
+  }
 }
 
 test "random clicks, keys and reloads break nothing" {
