@@ -7,7 +7,7 @@
     "header header header header header" auto
     ". visitor stage panel ." minmax(0, 1fr)
     "counter counter counter counter counter" 11dvh
-    / 1fr minmax(0, 22rem) min(40vw, 64dvh) minmax(17rem, 22rem) 1fr;
+    / 1fr minmax(0, 22rem) min(40vw, 64dvh, max(10rem, 100vw - 26rem)) clamp(17rem, 36vw, 22rem) 1fr;
   height: 100dvh;
   min-height: calc(20rem + var(--room-for-keys));
   overflow: clip;

@@ -22,6 +22,13 @@ blockquote::after { content: ""; position: absolute; inset: auto auto -0.45rem 4
   .speech { font-size: 0.92rem; line-height: 1.25 }
 }
 
+/* Beside the stage in a narrow window, the customer has only a strip. */
+@media (max-width: 860px) and (min-aspect-ratio: 5/4) {
+  .visitor { padding-inline: 0.4rem }
+  blockquote { padding: 0.5rem 0.6rem }
+  .speech { font-size: 0.92rem; line-height: 1.25 }
+}
+
 /* On an upright screen, the customer is a cameo above the stage. */
 @media (max-aspect-ratio: 5/4) {
   .visitor { flex-direction: row-reverse; align-items: center; justify-self: center; width: min(36rem, 100%); min-height: 5.5rem; margin-top: 2rem; padding-inline: 0.6rem }
