@@ -1,6 +1,9 @@
 // How clay answers a hand. A stroke is always worked out afresh from the clay as it was when the
 // stroke began, so the result doesn't depend on how often the pointer is reported.
-import ./vase { Ring, Vase, cylinder, lip, millimeter, nearest_height, nearest_radius, ring_count }
+import ./vase {
+  Ring, Vase, cylinder, lip, max_radius, millimeter, min_radius, nearest_height, nearest_radius,
+  ring_count,
+}
 
 // Every copy begins as this, so the wheel gives no hint of what was shown.
 pub const lump = cylinder(290 * millimeter, 66 * millimeter)
@@ -19,7 +22,7 @@ pub type Grip = wall(Tool) | top
 
 // Moves one ring to a radius, and its neighbors part of the way.
 pub fn pull(clay: Vase, ring: Ring, radius: Int, tool: Tool) -> Vase {
-  claim result.radii[ring] == nearest_radius(radius) and result.height == clay.height
+  claim result.radii[ring] == radius.clamp(min_radius, max_radius) and result.height == clay.height
   claim every other in 0..ring_count {
     if (other - ring).abs() >= tool.reach { result.radii[other] == clay.radii[other] }
   }

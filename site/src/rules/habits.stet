@@ -15,6 +15,7 @@ pub fn way_of(change: Int, measure: Measure) -> Way? {
   // Whatever the thresholds are, no change is ever said to run the opposite way.
   claim if result == :up { change > 0 }
   claim if result == :down { change < 0 }
+  claim (result is none) == (-measure.least_change < change < measure.least_change)
 
   if change >= measure.least_change { return :up }
   if change <= -measure.least_change { return :down }

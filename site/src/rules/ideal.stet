@@ -71,6 +71,11 @@ pub fn trend(first_spread: Size, last_spread: Size) -> Trend {
   claim (result is :closer(_)) == (10 * last_spread <= 9 * first_spread)
   claim (result is :further(_)) == (10 * last_spread >= 11 * first_spread)
 
+  // The figure is the share of the first spread that was lost or gained, rounded down.
+  claim if result is :closer(share) | :further(share) {
+    0 <= 100 * (last_spread - first_spread).abs() - share * first_spread < first_spread
+  }
+
   percent = 100 * (last_spread - first_spread) / first_spread
   if percent <= -least_percent { return :closer(-percent) }
   if percent >= least_percent { return :further(percent) }
