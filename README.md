@@ -20,8 +20,9 @@ Choose a morning of 12 or 24 customers, and press **Show me** when you're ready 
 - By keyboard, ↑ and ↓ move your hand, ← and → pull, Shift with ↑ or ↓ sets the height, and Ctrl+Z
   or ⌘Z undoes.
 
-The morning is saved in your browser after each customer. A reload starts the present customer's
-visit again, with fresh clay and another look. Untouched clay can't be handed over.
+The morning is saved in your browser after each customer, and the clay after each step. A reload
+brings back the clay, but not the steps to undo. If you hadn't touched it yet, you get another look.
+Untouched clay can't be handed over.
 
 ## What happens at noon
 
@@ -30,6 +31,22 @@ family's descent by seven measures, cards name your habits, and the families' ou
 over each other to show whether they drew together. The average of their last copies is the vase
 that you remember, which you can save as a postcard.
 
+## Questions for the owner
+
+- **Should a habit take more than a majority?** The brief's rule is kept, but there are seven
+  measures to agree by chance. A simulated player with no bias, off by up to 8 mm on the wall and 15
+  mm in height, was told of a habit in four mornings out of five, short or full. Higher thresholds
+  or a larger majority would cut that, and would miss more real habits.
+- **Should a lost look be given again?** The three seconds run on behind another tab or a dialog.
+  A reload before the clay is touched gives a new look, as often as one likes. Instead the look
+  could pause, and be given only once.
+- **Should the first screen have vases of its own?** It shows up to nine of the twelve antiques for
+  as long as the player cares to study them.
+- **Should a waist count as a neck?** A neck is only sought above the belly. So if the hourglass's
+  upper lobe is pulled out by a centimeter, it becomes the belly, and a 7 cm neck reads as none.
+- **Should a save outlast a crash?** A browser that's killed can lose its last minute of saves.
+  Stet's `:unsent` storage would keep them, but the mornings already saved would have to be moved.
+
 ## Its rules
 
 The proofs are about the functions in rules/, and about calls that return. That the page passes them
@@ -37,12 +54,14 @@ the right values, draws and words their answers truly, and doesn't panic is only
 
 **Every returning vase is exactly your previous copy.**
 
-- *Proved:* Handing over a copy records it unchanged, and nothing that's done to a morning changes
-  its queue or an earlier copy. A customer's vase is the latest copy in its lineage, or the antique
-  if there's none.
+- *Proved:* Handing over a copy records it unchanged, and none of a morning's methods changes its
+  queue or an earlier copy. A customer's vase is the latest copy in its lineage, or the antique if
+  there's none.
+- *Checked by the compiler:* Only two functions save anything: one the morning, and one the clay.
 - *Only tested:* The clay on the wheel is what gets recorded, whether it was shaped by mouse, touch
   or keys, smoothed, undone or redone. It survives a reload, and is drawn faithfully and at the same
-  scale. A tab that has fallen behind neither replaces a copy nor adds its own to another morning.
+  scale. A tab that has fallen behind leaves the saved morning alone, whether it opens the stall,
+  hands over a copy or starts over.
 
 **The same lineage never appears twice in a row.**
 
@@ -60,9 +79,9 @@ the right values, draws and words their answers truly, and doesn't panic is only
 - *Proved:* Each lineage that came back is a family, once, and no other is. A family has all of its
   generations in order, from the antique to the latest copy, each copied from the one before. Each
   vase that was copied just once is listed apart.
-- *Proved:* The belly is at the widest of the bumps that were found, or with none, at the widest
-  ring of the lower half. The neck is the longest stretch above it that's at most three fifths as
-  wide.
+- *Proved:* The belly is the widest of two kinds of place: the bumps that were found below the top
+  eighth, and the lower half above the bottom eighth. The neck is the longest stretch above it
+  that's at most three fifths as wide.
 - *Only tested:* The proof about habits takes the measures and their thresholds as given. Finding
   the bumps, working out each measure's figure, and each threshold's edge are tested. So is the
   wording of all fourteen habits, on the cards, the shelves and the postcard.
@@ -74,8 +93,9 @@ every pair.
 **The rest.** It's proved that a pull puts the ring that's held where it's asked to go, within the
 clay's limits, and leaves the height and the clay beyond the tool's reach alone. It's proved that
 the ideal is the average of the families' last copies, rounded down, and that they count as having
-drawn together or moved apart exactly when their gap changed by a tenth or more. Measuring that gap,
-the order of the habits and the rest of the shaping are only tested.
+drawn together or moved apart exactly when their gap changed by a tenth or more, with the right
+percentage. The generations that are compared run from the originals to the last copies. Measuring
+the gap, the order of the habits and the rest of the shaping are only tested.
 
 ## Where the brief was silent
 
@@ -86,6 +106,8 @@ the order of the habits and the rest of the shaping are only tested.
 - A drift runs from a family's original to its last copy. A change below the threshold that the
   shelves state is steady, and a steady family counts against a habit.
 - The families drew together, or moved apart, if the average gap between them changed by a tenth.
+- Tabs share one morning. When one saves it, the others drop their clay and follow. If two are
+  shaping at once, the clay that was touched last is the one that's kept.
 - A saved morning that's damaged, badly spaced or has fewer than two families leads to the first
   screen. The game never saves one like that.
 - It's a toy and not an experiment. Two families of three can agree by chance, and every copy starts
