@@ -158,6 +158,16 @@ test "clay that was left on the wheel isn't offered to another customer, or in a
   expect clay_in(tab) == lump
 }
 
+test "either tab can clear the stall while there's work on the wheel" {
+  tab = at_the_first_pear()
+  tab.press("left")
+  clearing = if each(false, true) { open_tab("/") } else { tab }
+  for button in ["Start over", "Clear it"] { clearing.click(button) }
+  tab.click("Open the stall")
+  tab.reload()
+  expect tab.is_visible("Show me")
+}
+
 test "a second tab that only looks leaves the first one's clay alone" {
   first = at_the_first_pear()
   second = open_tab("/")

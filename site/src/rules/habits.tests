@@ -1,3 +1,5 @@
+import json
+import ./ideal { generations_of, ideal_of, spread }
 import ./morning { Link }
 import ./vase { Height, Radius, Ring, Vase, cylinder }
 
@@ -103,4 +105,21 @@ test "habits that as many families share are ordered by how many thresholds they
   families = List.filled(3, family_of(tube, cylinder(3000, 750)))
   drifts = strongest_first(Measure.all.map(measure => drift_of(measure, families)))
   expect drifts[..4].map(drift => drift.measure) == [:belly, :mouth, :foot, :height]
+}
+
+test "a finished morning with a damaged byte is either refused or can be measured" (
+  seed: u32,
+  made: [Vase; 12],
+  at: u16,
+  digit: u8,
+) {
+  var morning = Morning.deal(:short, seed)
+  for turn, vase in made { _ = morning.hand_over(turn, vase) }
+  var saved = json.encode(morning).into_bytes()
+  saved[Int(at) % saved.size] = '0' + digit % 10
+
+  damaged = json.try_decode<Morning>(saved.utf8_lossy()) else return
+  expect drifts_of(damaged).all(drift => drift.changes.size == 3)
+  expect ideal_of(damaged.families()) is not none
+  expect spread(generations_of(damaged.families())[0]) > 0
 }
