@@ -1,4 +1,5 @@
 // Each customer gives one look, of three whole seconds.
+import random
 import test_tabs { BrowserTab, css, wait }
 import ./helpers { drawn_vase, open_morning, wheel }
 import ./rules/antiques { Antique }
@@ -49,4 +50,49 @@ test "if the stall is cleared during a look, the next morning's first look is wh
   wait(10s)
   for button in ["Clear it", "Open the stall", "Show me"] { tab.click(button) }
   expect_look_of(tab, 3s)
+}
+
+// How many milliseconds the bar says are left.
+fn left_on_bar(tab: BrowserTab) -> F64 {
+  3000.0 * tab.bounding_box(css(".fuse div")).width / tab.bounding_box(css(".fuse")).width
+}
+
+test "however a look is interrupted, the clay comes after three seconds of it, as the bar says" {
+  set_time_limit(180s)
+  var rng = random.new(each(0..6))
+  var is_hidden = false, is_asked = false, left = 3s
+  tab = open_morning(small_morning)
+  tab.click("Show me")
+  while left > 0s {
+    match rng.below(if is_hidden or is_asked { 2 } else { 3 }) {
+      0 => {
+        if is_hidden { tab.show() } else { tab.hide() }
+        is_hidden = not is_hidden
+      }
+      1 if not is_hidden => {
+        tab.click(if is_asked { "Cancel" } else { "Start over" })
+        is_asked = not is_asked
+      }
+      else => {}
+    }
+
+    can_see = not is_hidden and not is_asked
+    expect has_vase(tab) == can_see
+
+    // These never add up to within 80 ms of three seconds.
+    time = 280ms * (1 + rng.below(if can_see { 3 } else { 20 }))
+    wait(time)
+    if can_see { left -= time }
+    expect tab.is_visible(css(".wheel")) == (left < 0s)
+    expect has_vase(tab) == (can_see and left > 0s)
+    if left > 0s and not is_hidden { expect (left_on_bar(tab) - F64(left.ms())).abs() < 50.0 }
+  }
+}
+
+test "the bar burns down for a player who has asked for less motion too" {
+  tab = open_morning(small_morning)
+  tab.set_reduced_motion(true)
+  tab.click("Show me")
+  wait(2s)
+  expect (left_on_bar(tab) - 1000.0).abs() < 50.0
 }
