@@ -12,7 +12,9 @@ It's written in Stet, whose pages are experimental. It has been tried only in Ch
 
 ## How to play
 
-Choose a morning of 12 or 24 customers, and press **Show me** when you're ready for each one.
+Choose a morning of 12 or 24 customers, and press **Show me** when you're ready for each one. The
+three seconds count only while the page is showing and no dialog is open. Otherwise the vase is
+covered, and the look goes on with the time that was left when you come back.
 
 - Drag either wall in or out. **Palm** makes a broad curve, and **Fingertip** a small one.
 - With **Trace**, draw down one side and the wall follows.

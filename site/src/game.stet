@@ -1,6 +1,7 @@
 // The morning that's being played, and how far the present customer's visit has got.
 import json { Json }
 import storage
+import tab
 import widgets/dialog
 import ./draft
 import ./market/potter
@@ -10,7 +11,12 @@ import ./rules/queue { Length }
 pub const glimpse = 3s
 const farewell = 1.6s
 
-pub type Phase = asking | showing | shaping | thanking
+pub type Phase =
+  | asking
+  | paused(left: Duration)
+  | showing(until: MonotonicTime)
+  | shaping
+  | thanking
 
 data Saved { morning: Morning? = none }
 Saved is Json
@@ -61,17 +67,42 @@ fn follow_other_tab() {
 }
 
 fn start_visit() {
-  look.stop()
   hand_over.stop()
   @phase = :asking
 }
 
-pub action look() {
-  skip if running
+pub fn ask_to_look() { @phase = :paused(glimpse) }
 
+pub fn look_left() -> Duration {
+  match @phase {
+    :asking => glimpse
+    :paused(left) => left
+    :showing(until) => max(until - Clock.monotonic(), 0s)
+    :shaping | :thanking => 0s
+  }
+}
+
+// The question about starting over is the page's only dialog.
+live can_see_stand = tab.visible and not ask_to_start_over.running
+
+// The vase is uncovered, and its time runs, only while the player can see it.
+task time_look {
+  restart on @phase, @can_see_stand
+
+  match @phase {
+    :paused(left) if @can_see_stand => @phase = :showing(Clock.monotonic() + left)
+    :showing(_) => {
+      while @can_see_stand and look_left() > 0s { await sleep(look_left()) }
+
+      left = look_left()
+      if left > 0s { @phase = :paused(left) } else { end_look() }
+    }
+    else => {}
+  }
+}
+
+fn end_look() {
   potter.take_fresh_clay()
-  @phase = :showing
-  await sleep(glimpse)
   @phase = :shaping
 }
 

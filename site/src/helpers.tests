@@ -21,8 +21,12 @@ pub fn drawn_vase(tab: BrowserTab, selector: Str) -> Vase {
 
 pub fn tenths(number: Str) -> Int { number.replace(".", "").to_int() else panic("not a number") }
 
+// A test has to run every frame of a look's bar, so most get by with fewer.
+const few_frames = 2
+
 // Looks at the customer's vase until it's covered again, and returns what was seen.
 pub fn take_a_look(tab: BrowserTab) -> ignorable Vase {
+  tab.set_frame_rate(few_frames)
   tab.click("Show me")
   seen = drawn_vase(tab, ".stand .body")
   wait(3s)
@@ -54,6 +58,7 @@ pub fn open_saved(saved: Str) -> BrowserTab {
   tab = open_blank_tab()
   tab.store(:local, "morning", saved)
   tab.visit("/")
+  tab.set_frame_rate(few_frames)
   tab
 }
 

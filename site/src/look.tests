@@ -62,6 +62,7 @@ test "however a look is interrupted, the clay comes after three seconds of it, a
   var rng = random.new(each(0..6))
   var is_hidden = false, is_asked = false, left = 3s
   tab = open_morning(small_morning)
+  tab.set_frame_rate(25)
   tab.click("Show me")
   while left > 0s {
     match rng.below(if is_hidden or is_asked { 2 } else { 3 }) {
@@ -91,6 +92,7 @@ test "however a look is interrupted, the clay comes after three seconds of it, a
 
 test "the bar burns down for a player who has asked for less motion too" {
   tab = open_morning(small_morning)
+  tab.set_frame_rate(25)
   tab.set_reduced_motion(true)
   tab.click("Show me")
   wait(2s)

@@ -54,9 +54,8 @@ header button { justify-self: end; width: auto; padding-block: 0.5rem; font-size
 .panel .primary { min-height: 2.9rem; margin-top: auto; font-size: 1.05rem }
 
 .fuse { height: 0.6rem; margin-block: auto 1.15rem; border-radius: 1rem; background: var(--rule); overflow: hidden }
-.fuse div { height: 100%; background: var(--rust); transform-origin: left; animation: burn linear forwards }
+.fuse div { height: 100%; background: var(--rust) }
 
-@keyframes burn { to { scale: 0 1 } }
 @keyframes leave { to { translate: -220px 0; opacity: 0 } }
 
 @media (pointer: coarse) and (max-width: 600px), (pointer: coarse) and (max-height: 520px) {

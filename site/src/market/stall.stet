@@ -31,8 +31,8 @@ pub view Stall(morning: Morning) {
 
 view Stage(morning: Morning) {
   match game.phase {
-    :asking | :showing => {
-      vase = if game.phase == :showing { some(morning.shown_at(game.turn)) } else { none }
+    :asking | :paused(_) | :showing(_) => {
+      vase = if game.phase is :showing(_) { some(morning.shown_at(game.turn)) } else { none }
       <Stand vase={vase} glaze={glaze_at(game.turn)}/>
     }
     :shaping => <Wheel/>
@@ -50,14 +50,14 @@ view Panel() {
       <p>
         "The cloth comes off for {game.glimpse.ms() / 1000} seconds. After that, it's all from memory."
       </p>
-      <button class="primary" autofocus on.click={game.look()}>
+      <button class="primary" autofocus on.click={game.ask_to_look()}>
         <Icon name={icons.eye}/>"Show me"
       </button>
     }
-    :showing => {
+    :paused(_) | :showing(_) => {
       <h2>"Look closely…"</h2>
       <p>"How tall is it? Where does it swell, and where does it narrow?"</p>
-      <div class="fuse"><div style.animation-duration="{game.glimpse.ms()}ms"></div></div>
+      <Fuse/>
     }
     :shaping => {
       <h2 class="roomy-only">"Now make it"</h2>
@@ -71,4 +71,23 @@ view Panel() {
       <p>"It's off to be fired and glazed."</p>
     }
   }
+}
+
+// The bar reads the look's own clock, since an animation would run on behind a hidden tab.
+view Fuse() {
+  var left = game.look_left()
+
+  task burn {
+    restart on game.phase
+
+    loop {
+      @left = game.look_left()
+      if game.phase is not :showing(_) { return }
+      _ = await Window.next_frame()
+    }
+  }
+
+  <div class="fuse">
+    <div style.width="{100.0 * F64(@left.ms()) / F64(game.glimpse.ms())}%"></div>
+  </div>
 }

@@ -33,10 +33,11 @@ pub view Stand(vase: Vase?, glaze: Glaze) {
     <path d="M -140 12 h 34 l -6 33 h -22 Z M 140 12 h -34 l 6 33 h 22 Z" fill="#5d371c"/>
     <path d="M -165 0 v 14 a 165 11 0 0 0 330 0 v -14 Z" fill="#7b4a26"/>
     <ellipse rx="165" ry="11" fill="#b57c48"/>
-    if vase is some(shown) { <Pot vase={shown} glaze={glaze}/> }
     <g class="cloth" class.lifted={vase is not none}>
       <path d={cloth} fill="url(#gingham)"/>
       <path d={folds} fill="#12393f" opacity="0.2"/>
     </g>
+    // The cloth flies off behind the vase, so that it takes nothing from the look.
+    if vase is some(shown) { <Pot vase={shown} glaze={glaze}/> }
   </svg>
 }
