@@ -1,8 +1,9 @@
 // Each customer gives one look, of three whole seconds.
 import random
-import test_tabs { BrowserTab, css, wait }
-import ./helpers { drawn_vase, open_morning, wheel }
+import test_tabs { BrowserTab, css, open_tab, wait }
+import ./helpers { clay_in, drawn_vase, make_copy, open_morning, take_a_look, wheel }
 import ./rules/antiques { Antique }
+import ./rules/clay { lump }
 import ./rules/morning { Morning }
 
 with test_tabs
@@ -97,4 +98,44 @@ test "the bar burns down for a player who has asked for less motion too" {
   tab.click("Show me")
   wait(2s)
   expect (left_on_bar(tab) - 1000.0).abs() < 50.0
+}
+
+test "after a whole look, a reload opens on fresh clay, and the next customer gives a look" {
+  tab = open_morning(small_morning)
+  take_a_look(tab)
+  tab.reload()
+  expect not tab.is_visible("Show me")
+  expect clay_in(tab) == lump and tab.is_disabled("Hand it over")
+  make_copy(tab, ["right"])
+  expect tab.is_visible("Show me")
+  tab.reload()
+  expect take_a_look(tab) == Antique.moon.vase()
+}
+
+test "a look that's cut short by a reload or a closed tab is given again in full" {
+  var tab = open_morning(small_morning)
+  tab.click("Show me")
+  wait(each(1s, 2.9s))
+  if each(true, false) {
+    tab.reload()
+  } else {
+    tab.close()
+    tab = open_tab("/")
+  }
+
+  tab.click("Show me")
+  expect drawn_vase(tab, ".stand .body") == Antique.pear.vase()
+  expect_look_of(tab, 3s)
+}
+
+test "of two tabs that wait at Show me, only one gives the look, and it keeps its clay" {
+  first = open_morning(small_morning)
+  second = open_tab("/")
+  take_a_look(first)
+  first.press("right")
+  made = clay_in(first)
+  expect not second.is_visible("Show me")
+  expect made != lump and clay_in(second) == made
+  first.reload()
+  expect clay_in(first) == made
 }
