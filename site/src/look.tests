@@ -1,7 +1,7 @@
 // Each customer gives one look, of three whole seconds.
 import random
 import test_tabs { BrowserTab, css, open_tab, wait }
-import ./helpers { clay_in, drawn_vase, make_copy, open_morning, take_a_look, wheel }
+import ./helpers { clay_in, drawn_vase, make_copy, open_morning, saved_text, take_a_look, wheel }
 import ./rules/antiques { Antique }
 import ./rules/clay { lump }
 import ./rules/morning { Morning }
@@ -138,4 +138,87 @@ test "of two tabs that wait at Show me, only one gives the look, and it keeps it
   expect made != lump and clay_in(second) == made
   first.reload()
   expect clay_in(first) == made
+}
+
+type Place = at_show_me | hidden_in_look | asked_in_look | in_look
+
+fn tab_left(place: Place) -> BrowserTab {
+  tab = open_morning(small_morning)
+  if place == :at_show_me { return tab }
+
+  tab.click("Show me")
+  wait(1s)
+  if place == :hidden_in_look { tab.hide() }
+  if place == :asked_in_look { tab.click("Start over") }
+  tab
+}
+
+// Does what a player would to see the vase, or to see it out.
+fn go_on_from(tab: BrowserTab, place: Place) {
+  match place {
+    :at_show_me => if tab.is_visible("Show me") { tab.click("Show me") }
+    :hidden_in_look => tab.show()
+    :asked_in_look => if tab.is_visible("Cancel") { tab.click("Cancel") }
+    :in_look => wait(2s)
+  }
+}
+
+// A tab in a browser of its own, so that a test decides when the others hear of its saves.
+fn open_distant_tab() -> BrowserTab {
+  tab = open_tab("/", browser: "distant")
+  tab.store(:local, "morning", saved_text(small_morning))
+  tab
+}
+
+fn saves_of(tab: BrowserTab) -> List<(Text, Text?)> {
+  tab.stored_keys(:local).sorted().map(key => (key, tab.stored(:local, key)))
+}
+
+fn pass_saves(from: BrowserTab, to: BrowserTab, is_heard: Bool) {
+  for (key, text) in saves_of(from) { to.store(:local, key, text, is_heard: is_heard) }
+}
+
+test "wherever a tab was left, awake or asleep, it goes to the wheel after another's look" {
+  set_time_limit(180s)
+  (place, is_heard) = (each(Place.all), each(true, false))
+  (tab, other) = (tab_left(place), open_distant_tab())
+  take_a_look(other)
+  if each(false, true) { other.press("right") }
+  pass_saves(other, tab, is_heard)
+  if is_heard { expect not has_vase(tab) }
+  go_on_from(tab, place)
+  expect not has_vase(tab) and not tab.is_visible("Show me")
+  wait(4s)
+  expect clay_in(tab) == clay_in(other)
+  expect saves_of(tab) == saves_of(other)
+}
+
+test "a tab that slept through a whole visit undoes none of the next one's look, clay or copies" {
+  set_time_limit(120s)
+  place = each(Place.all)
+  (tab, other) = (tab_left(place), open_distant_tab())
+  take_a_look(other)
+  make_copy(other, ["left"])
+  take_a_look(other)
+  if each(false, true) { other.press("right") }
+  pass_saves(other, tab, false)
+  go_on_from(tab, place)
+  expect not has_vase(tab) and not tab.is_visible("Show me")
+  wait(4s)
+  expect tab.has_text(css(".progress"), "Customer 2 of 5") and clay_in(tab) == clay_in(other)
+  expect saves_of(tab) == saves_of(other)
+}
+
+test "a tab that slept through a whole visit takes nothing from a look that's still to come" {
+  set_time_limit(120s)
+  place = each(Place.all)
+  (tab, other) = (tab_left(place), open_distant_tab())
+  take_a_look(other)
+  make_copy(other, ["left"])
+  pass_saves(other, tab, false)
+  go_on_from(tab, place)
+  expect not has_vase(tab)
+  tab.click("Show me")
+  expect drawn_vase(tab, ".stand .body") == Antique.moon.vase()
+  expect_look_of(tab, 3s)
 }
