@@ -22,9 +22,9 @@ covered, and the look goes on with the time that was left when you come back.
 - By keyboard, ↑ and ↓ move your hand, ← and → pull, Shift with ↑ or ↓ sets the height, and Ctrl+Z
   or ⌘Z undoes.
 
-The morning is saved in your browser after each customer, and the clay after each step. A reload
-brings back the clay, but not the steps to undo. If you hadn't touched it yet, you get another look.
-Untouched clay can't be handed over.
+You get one look at each vase. Once it has run out, a reload or another tab opens on the wheel, with
+the clay as you left it, but not the steps to undo. Untouched clay can't be handed over. The morning
+is saved in your browser after each customer, and the clay after each step.
 
 ## What happens at noon
 
@@ -33,15 +33,18 @@ family's descent by seven measures, cards name your habits, and the families' ou
 over each other to show whether they drew together. The average of their last copies is the vase
 that you remember, which you can save as a postcard.
 
+## Limits
+
+- **A look that's cut short by a reload or a closed tab is given again in full,** since an accident
+  shouldn't cost a vase. So a player who reloads just before the end can look as often as they like.
+  A whole look can be had again too, if the browser had no room to save that it was given.
+
 ## Questions for the owner
 
 - **Should a habit take more than a majority?** The brief's rule is kept, but there are seven
   measures to agree by chance. A simulated player with no bias, off by up to 8 mm on the wall and 15
   mm in height, was told of a habit in four mornings out of five, short or full. Higher thresholds
   or a larger majority would cut that, and would miss more real habits.
-- **Should a lost look be given again?** The three seconds run on behind another tab or a dialog.
-  A reload before the clay is touched gives a new look, as often as one likes. Instead the look
-  could pause, and be given only once.
 - **Should the first screen have vases of its own?** It shows up to nine of the twelve antiques for
   as long as the player cares to study them.
 - **Should a waist count as a neck?** A neck is only sought above the belly. So if the hourglass's
@@ -108,8 +111,9 @@ the gap, the order of the habits and the rest of the shaping are only tested.
 - A drift runs from a family's original to its last copy. A change below the threshold that the
   shelves state is steady, and a steady family counts against a habit.
 - The families drew together, or moved apart, if the average gap between them changed by a tenth.
-- Tabs share one morning. When one saves it, the others drop their clay and follow. If two are
-  shaping at once, the clay that was touched last is the one that's kept.
+- Tabs share one morning. When one saves it, the others drop their clay and follow. When a look
+  runs out in one, they all go to the wheel, where each shows the saved clay until it's touched in
+  that tab. If two are shaping at once, the clay that was touched last is the one that's kept.
 - A saved morning that's damaged, badly spaced or has fewer than two families leads to the first
   screen. The game never saves one like that.
 - It's a toy and not an experiment. Two families of three can agree by chance, and every copy starts

@@ -2,6 +2,7 @@ import widgets/dialog
 import widgets/shortcuts { Command }
 import ./draft
 import ./game
+import ./last_look
 import ./market/potter
 import ./market/stall { Stall }
 import ./market/welcome { Welcome }
@@ -9,7 +10,7 @@ import ./market/wheel
 import ./noon/noon { Noon }
 
 // Only code that checks for another tab's work may save a morning.
-claim never uses Storage.set except [game.replace_morning, draft.keep]
+claim never uses Storage.set except [game.replace_morning, draft.keep, last_look.keep]
 
 type Shortcut = undo | redo
 

@@ -76,7 +76,7 @@ test "when two tabs work for one customer, the slower moves on to the next" {
   first = open_small_morning()
   second = open_tab("/")
   take_a_look(first)
-  take_a_look(second)
+  second.press("right")
   make_copy(first, ["left"])
   expect progress(second) == "8:48 Customer 2 of 5"
   expect take_a_look(second) == Antique.moon.vase()
@@ -184,17 +184,15 @@ test "a copy is kept if the page is reloaded during the thanks" {
 }
 
 test "on any screen, the vase and the clay are at one scale, and the last button is in view" {
-  for (width, height) in [(1280, 800), (360, 640), (800, 370)] {
-    tab = open_small_morning()
-    tab.resize(width, height)
-    stand = tab.bounding_box(css(".stand"))
-    take_a_look(tab)
-    wheel = tab.bounding_box(css(".wheel"))
-    expect (wheel.width - stand.width).abs() < 0.1 and (wheel.y - stand.y).abs() < 0.1
-    button = tab.bounding_box("Hand it over")
-    expect button.x + button.width <= F64(width) and button.y + button.height <= F64(height)
-    tab.close()
-  }
+  (width, height) = each((1280, 800), (360, 640), (800, 370))
+  tab = open_small_morning()
+  tab.resize(width, height)
+  stand = tab.bounding_box(css(".stand"))
+  take_a_look(tab)
+  wheel = tab.bounding_box(css(".wheel"))
+  expect (wheel.width - stand.width).abs() < 0.1 and (wheel.y - stand.y).abs() < 0.1
+  button = tab.bounding_box("Hand it over")
+  expect button.x + button.width <= F64(width) and button.y + button.height <= F64(height)
 }
 
 test "a customer's words can be read on a small phone that's on its side" {

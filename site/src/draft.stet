@@ -23,3 +23,5 @@ pub fn left_in(morning: Morning) -> Vase? {
   draft = try @saved.value.draft
   if draft.seed == morning.seed and draft.turn == morning.turn() { draft.clay } else { none }
 }
+
+pub fn read_again() { @saved.read_again() }

@@ -4,9 +4,12 @@ import storage
 import tab
 import widgets/dialog
 import ./draft
+import ./last_look
 import ./market/potter
+import ./rules/clay { lump }
 import ./rules/morning { Morning }
 import ./rules/queue { Length }
+import ./rules/vase { Vase }
 
 pub const glimpse = 3s
 const farewell = 1.6s
@@ -90,7 +93,9 @@ task time_look {
   restart on @phase, @can_see_stand
 
   match @phase {
-    :paused(left) if @can_see_stand => @phase = :showing(Clock.monotonic() + left)
+    :paused(left) if @can_see_stand => {
+      if is_look_still_due() { @phase = :showing(Clock.monotonic() + left) }
+    }
     :showing(_) => {
       while @can_see_stand and look_left() > 0s { await sleep(look_left()) }
 
@@ -101,22 +106,48 @@ task time_look {
   }
 }
 
+// A tab that has been asleep may not have heard of another's look, so this reads the saves again.
+fn is_look_still_due() -> Bool {
+  known = @today
+  @saved.read_again()
+  draft.read_again()
+  last_look.read_again()
+  @today == known and @saved_clay is none
+}
+
 fn end_look() {
-  potter.take_fresh_clay()
+  // A look saves no clay and no copies, so it can't replace another tab's.
+  claim never uses Storage.set except [last_look.keep]
+
+  if is_look_still_due() {
+    last_look.keep(@today else panic("a look is only given during a morning"))
+  }
+}
+
+// There's no clay until the look is over. An older page saved its clay, but not its look.
+fn clay_for(morning: Morning) -> Vase? {
+  if draft.left_in(morning) is some(left) { return left }
+  if last_look.was_given_in(morning) { lump } else { none }
+}
+
+live saved_clay = if @today is some(morning) { clay_for(morning) } else { none }
+live has_own_clay = @phase == :shaping and potter.has_been_worked
+
+// This is the only way to the wheel, whichever tab gave the look. The wheel then follows the saved
+// clay until it's touched here.
+task bring_clay {
+  run while @phase != :thanking and not @has_own_clay
+  restart on @phase, @saved_clay
+
+  potter.take_up(@saved_clay else return)
   @phase = :shaping
 }
 
 task keep_draft {
-  run while @phase == :shaping and potter.has_been_worked
+  run while @has_own_clay
   restart on potter.settled
 
   draft.keep(@today else panic("clay is only shaped during a morning"), potter.settled)
-}
-
-task resume_draft {
-  morning = @today else return
-  potter.take_up(draft.left_in(morning) else return)
-  @phase = :shaping
 }
 
 pub action hand_over() {

@@ -17,14 +17,17 @@ fn at_the_first_pear() -> BrowserTab {
   tab
 }
 
-// Serves the two customers in between, and returns what the next one shows.
-fn next_pear(tab: BrowserTab) -> Vase {
+fn serve_two(tab: BrowserTab) {
   for _ in 0..2 {
     take_a_look(tab)
     expect clay_in(tab) == lump
     make_copy(tab, ["left"])
   }
+}
 
+// Serves the two customers in between, and returns what the next one shows.
+fn next_pear(tab: BrowserTab) -> Vase {
+  serve_two(tab)
   take_a_look(tab)
 }
 
@@ -56,7 +59,10 @@ test "copies that were made by pointer come back in turn, and end up on their sh
 
   tab.click("Trace")
   second = reshape(tab, (23.0, -290.0), (137.0, 0.0))
-  expect hand_over_and_see_again(tab) == second
+  make_copy(tab, [])
+  serve_two(tab)
+  tab.click("Show me")
+  expect drawn_vase(tab, ".stand .body") == second
   tab.reload()
   expect take_a_look(tab) == second
 
@@ -168,11 +174,11 @@ test "either tab can clear the stall while there's work on the wheel" {
   expect tab.is_visible("Show me")
 }
 
-test "a second tab that only looks leaves the first one's clay alone" {
+test "a second tab that isn't touched leaves the first one's clay alone" {
   first = at_the_first_pear()
   second = open_tab("/")
   made = pull_bump(first)
-  take_a_look(second)
+  expect clay_in(second) == made
   first.reload()
   expect first.is_visible(wheel) and clay_in(first) == made
 }

@@ -1,4 +1,5 @@
 // Each customer gives one look, of three whole seconds.
+import json
 import random
 import test_tabs { BrowserTab, css, open_tab, wait }
 import ./helpers { clay_in, drawn_vase, make_copy, open_morning, saved_text, take_a_look, wheel }
@@ -181,9 +182,10 @@ fn pass_saves(from: BrowserTab, to: BrowserTab, is_heard: Bool) {
 test "wherever a tab was left, awake or asleep, it goes to the wheel after another's look" {
   set_time_limit(180s)
   (place, is_heard) = (each(Place.all), each(true, false))
-  (tab, other) = (tab_left(place), open_distant_tab())
+  other = open_distant_tab()
   take_a_look(other)
   if each(false, true) { other.press("right") }
+  tab = tab_left(place)
   pass_saves(other, tab, is_heard)
   if is_heard { expect not has_vase(tab) }
   go_on_from(tab, place)
@@ -196,11 +198,12 @@ test "wherever a tab was left, awake or asleep, it goes to the wheel after anoth
 test "a tab that slept through a whole visit undoes none of the next one's look, clay or copies" {
   set_time_limit(120s)
   place = each(Place.all)
-  (tab, other) = (tab_left(place), open_distant_tab())
+  other = open_distant_tab()
   take_a_look(other)
   make_copy(other, ["left"])
   take_a_look(other)
   if each(false, true) { other.press("right") }
+  tab = tab_left(place)
   pass_saves(other, tab, false)
   go_on_from(tab, place)
   expect not has_vase(tab) and not tab.is_visible("Show me")
@@ -212,13 +215,42 @@ test "a tab that slept through a whole visit undoes none of the next one's look,
 test "a tab that slept through a whole visit takes nothing from a look that's still to come" {
   set_time_limit(120s)
   place = each(Place.all)
-  (tab, other) = (tab_left(place), open_distant_tab())
+  other = open_distant_tab()
   take_a_look(other)
   make_copy(other, ["left"])
+  tab = tab_left(place)
   pass_saves(other, tab, false)
   go_on_from(tab, place)
   expect not has_vase(tab)
   tab.click("Show me")
   expect drawn_vase(tab, ".stand .body") == Antique.moon.vase()
   expect_look_of(tab, 3s)
+}
+
+test "two windows that look at once both go to the wheel when the first look is over" {
+  first = open_morning(small_morning)
+  second = open_morning(small_morning)
+  lead = each(0s, 1s)
+  first.click("Show me")
+  wait(lead)
+  second.click("Show me")
+  expect_look_of(second, 3s - lead)
+  expect first.is_visible(wheel)
+}
+
+test "clay that was saved before looks were still opens, and opening it saves nothing" {
+  tab = open_morning(small_morning)
+  clay = Antique.gourd.vase()
+  tab.store(
+    :local,
+    "draft",
+    `{"draft": {"seed": 0, "turn": 0, "clay": ` + json.encode(clay) + "}}",
+    is_heard: false,
+  )
+  saves = saves_of(tab)
+  tab.reload()
+  expect clay_in(tab) == clay and saves_of(tab) == saves
+  tab.click("Undo")
+  tab.reload()
+  expect clay_in(tab) == lump
 }

@@ -10,6 +10,9 @@ pub var settled = lump
 var stroke: Stroke? = none
 var history = undo.History<Vase>.new()
 
+// Whether the player has changed the clay since it was taken up.
+pub var has_been_worked = false
+
 pub var tool = Tool.palm
 
 // The ring that the hand is beside, whether the pointer or the keys put it there.
@@ -24,17 +27,16 @@ pub live is_stroking = @stroke is not none
 pub live is_untouched = @shape == lump
 pub live can_undo = @history.can_undo()
 pub live can_redo = @history.can_redo()
-pub live has_been_worked = @can_undo or @can_redo
 
-pub fn take_fresh_clay() {
+// Clay from another tab comes as one step, so Undo leads back to the lump.
+pub fn take_up(clay: Vase) {
   @settled = lump
   @stroke = none
   @hand = lip / 2
   @history.clear()
+  @history.change(edit @settled, it => it = clay)
+  @has_been_worked = false
 }
-
-// Clay from an earlier tab comes as one step, so Undo leads back to the lump.
-pub fn take_up(clay: Vase) { settle(clay) }
 
 pub fn choose(chosen: Tool) { @tool = chosen }
 pub fn move_hand(ring: Int) { @hand = nearest_ring(ring) }
@@ -57,7 +59,11 @@ pub fn sponge() { settle(smooth(@shape)) }
 
 // In the middle of a stroke, it's that stroke that gets undone.
 pub fn step_back() {
-  if @is_stroking { cancel_stroke() } else { @history.undo(edit @settled) }
+  if @is_stroking {
+    cancel_stroke()
+  } else if @history.undo(edit @settled) {
+    @has_been_worked = true
+  }
 }
 
 pub fn step_forward() {
@@ -66,5 +72,6 @@ pub fn step_forward() {
 
 fn settle(next: Vase) {
   @stroke = none
+  if next != @settled { @has_been_worked = true }
   @history.change(edit @settled, it => it = next)
 }
