@@ -196,3 +196,40 @@ test "a tab that slept at noon wakes up to a shorter morning that another has fi
   expect tab.count(css(".shelf")) == 3
   expect tab.has_text(css(".spread[aria-pressed=true]"), "Copy 3")
 }
+
+// Opens the shelves at the necks, after a morning in which each copy of this antique was `made`.
+fn open_necks(antique: Antique, made: Vase) -> BrowserTab {
+  var morning = Morning(0, [antique, :moon, :pear, antique, :moon])
+  for turn in 0..5 {
+    _ = morning.hand_over(turn, if turn % 3 == 0 { made } else { morning.shown_at(turn) })
+  }
+
+  tab = open_morning(morning)
+  tab.click(role(:tab, "Neck"))
+  tab
+}
+
+test "an hourglass whose upper lobe has become its belly keeps its neck" {
+  var made = Antique.drum.vase()
+  for ring in 18..=22 { made.radii[ring] += 100 }
+
+  tab = open_necks(:drum, made)
+  expect tab.texts(css("#shelf-drum b")) == ["7.0 cm", "7.0 cm", "7.0 cm"]
+  expect tab.texts(css("#shelf-drum .verdict")) == ["Neck: held steady"]
+
+  // It's 280 mm tall, so ring 9 is at 105 mm and ring 15 at 175 mm.
+  expect tab.attribute(css("#shelf-drum li:nth-child(3) .calipers"), "d")
+    == "M 66.2 -105 h 18 m -9 0 V -175 m -9 0 h 18"
+  tab.click(role(:tab, "Belly"))
+  expect tab.texts(css("#shelf-drum b")) == ["19.8 cm", "20.6 cm", "20.6 cm"]
+}
+
+test "a bead on a krater's foot doesn't turn its stem into a neck" {
+  var made = Antique.krater.vase()
+  made.radii[1] = 740
+
+  tab = open_necks(:krater, made)
+  expect tab.texts(css("#shelf-krater b")) == ["0.0 cm", "0.0 cm", "0.0 cm"]
+  tab.click(role(:tab, "Bumps"))
+  expect tab.texts(css("#shelf-krater b")) == ["1 bump", "2 bumps", "2 bumps"]
+}

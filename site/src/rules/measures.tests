@@ -64,6 +64,23 @@ test "the antiques have the bumps that one can see" {
     == [1, 2, 2, 1, 1, 1, 1, 3, 1, 2, 1, 1]
 }
 
+test "the antiques' figures" {
+  expect Antique.all.map(antique => measured(antique.vase())) == [
+    [930, 1, 3700, 2130, 1040, 880, 49],
+    [1130, 2, 3400, 2080, 480, 1000, 39],
+    [2190, 2, 3500, 2360, 420, 1120, 34],
+    [400, 1, 2400, 2680, 1240, 1040, 48],
+    [410, 1, 3300, 2180, 600, 1160, 51],
+    [600, 1, 3600, 1320, 2080, 1440, 52],
+    [0, 1, 2500, 2140, 2760, 1360, 59],
+    [1270, 3, 3800, 2010, 800, 1240, 40],
+    [1280, 1, 2200, 2660, 1080, 2240, 35],
+    [700, 2, 2800, 1980, 1280, 1400, 49],
+    [1380, 1, 3000, 2000, 1120, 1000, 40],
+    [650, 1, 2600, 1960, 1760, 1160, 49],
+  ]
+}
+
 test "a flared lip isn't taken for the belly" {
   expect Measure.belly.of(Antique.trumpet.vase()) == 1320
 }
