@@ -83,14 +83,24 @@ spec fn is_narrow_stretch(vase: Vase, belly: Ring, bottom: Int, top: Int) -> Boo
     and every ring in bottom..=top { 5 * vase.radii[ring] <= 3 * vase.radii[belly] }
 }
 
-// The ends of the longest stretch above the belly that's at most three fifths as wide.
+// A bump that's more than three fifths as wide as the belly, and at least an eighth of the way up.
+spec fn is_lobe(vase: Vase, bump: Ring) -> Bool {
+  5 * vase.radii[bump] > 3 * vase.radii[belly_of(vase)] and 8 * bump >= lip
+}
+
+spec fn could_be_neck(vase: Vase, bottom: Int, top: Int) -> Bool {
+  (belly_of(vase) < bottom or any bump in bumps_of(vase) { is_lobe(vase, bump) and bump < bottom })
+    and 0 <= bottom < top <= lip
+    and every ring in bottom..=top { 5 * vase.radii[ring] <= 3 * vase.radii[belly_of(vase)] }
+}
+
+// The ends of the longest stretch that's above a lobe or the belly, and at most three fifths as
+// wide as the belly.
 pub fn neck_of(vase: Vase) -> (Ring, Ring)? {
-  claim if result is some(neck) { is_narrow_stretch(vase, belly_of(vase), neck.0, neck.1) }
+  claim if result is some(neck) { could_be_neck(vase, neck.0, neck.1) }
   claim every low in 0..=lip {
     every high in 0..=lip {
-      if is_narrow_stretch(vase, belly_of(vase), low, high) {
-        result is some(neck) and neck.1 - neck.0 >= high - low
-      }
+      if could_be_neck(vase, low, high) { result is some(neck) and neck.1 - neck.0 >= high - low }
     }
   }
 

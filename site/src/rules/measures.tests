@@ -121,6 +121,15 @@ test "a neck is above the belly, and narrower" (vase: Vase) {
   expect vase.radii[bottom..top + 1].all(radius => radius < vase.radii[belly_of(vase)])
 }
 
+test "a waist is a neck, whichever lobe is wider" (lower: u8, upper: u8) {
+  var vase = cylinder(2400, 700)
+  for ring in 9..=15 { vase.radii[ring] = 400 }
+  vase.radii[4] = 800 + Int(lower)
+  vase.radii[20] = 800 + Int(upper)
+
+  expect neck_of(vase) == some((9, 15))
+}
+
 test "a cone balances where its trapezoid does" {
   var cone = cylinder(2400, 120)
   for ring in 0..25 { cone.radii[ring] = 1320 - 50 * ring }
