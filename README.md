@@ -38,6 +38,8 @@ that you remember, which you can save as a postcard.
 - **A look that's cut short by a reload or a closed tab is given again in full,** since an accident
   shouldn't cost a vase. So a player who reloads just before the end can look as often as they like.
   A whole look can be had again too, if the browser had no room to save that it was given.
+- **A neck's figure can jump** where the wall is very near three fifths as wide as the belly. Push
+  the pagoda's top bump in by 1.2 mm, and its neck goes from 12.7 to 19.0 cm.
 
 ## Questions for the owner
 
@@ -47,8 +49,6 @@ that you remember, which you can save as a postcard.
   or a larger majority would cut that, and would miss more real habits.
 - **Should the first screen have vases of its own?** It shows up to nine of the twelve antiques for
   as long as the player cares to study them.
-- **Should a waist count as a neck?** A neck is only sought above the belly. So if the hourglass's
-  upper lobe is pulled out by a centimeter, it becomes the belly, and a 7 cm neck reads as none.
 - **Should a save outlast a crash?** A browser that's killed can lose its last minute of saves.
   Stet's `:unsent` storage would keep them, but the mornings already saved would have to be moved.
 
@@ -85,8 +85,10 @@ the right values, draws and words their answers truly, and doesn't panic is only
   generations in order, from the antique to the latest copy, each copied from the one before. Each
   vase that was copied just once is listed apart.
 - *Proved:* The belly is the widest of two kinds of place: the bumps that were found below the top
-  eighth, and the lower half above the bottom eighth. The neck is the longest stretch above it
-  that's at most three fifths as wide.
+  eighth, and the lower half above the bottom eighth. The neck is the longest stretch that's at most
+  three fifths as wide as the belly, and above the belly or a lobe. A lobe is a bump that was found,
+  is wider than that, and is at least an eighth of the way up. So a waist counts, whichever lobe is
+  wider, and a stem with only the foot below it doesn't, unless that foot is the belly.
 - *Only tested:* The proof about habits takes the measures and their thresholds as given. Finding
   the bumps, working out each measure's figure, and each threshold's edge are tested. So is the
   wording of all fourteen habits, on the cards, the shelves and the postcard.

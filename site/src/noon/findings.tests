@@ -90,7 +90,11 @@ test "a drift in just half of the families is no habit, and is tallied the way t
 test "the shelves say what each measure is, and state its threshold" {
   tab = open_noon(grand(), slight())
   rows = [
-    ("Neck", "at most three fifths as wide.", "2.0 cm"),
+    (
+      "Neck",
+      "above a lobe or the belly, that's at most three fifths as wide as the belly. A lobe is a bump that's wider than that, and at least an eighth of the way up.",
+      "2.0 cm",
+    ),
     ("Height", "From the foot to the lip.", "1.5 cm"),
     ("Belly", "leaving out the foot and rim.", "1.0 cm"),
     ("Mouth", "The width at the lip.", "1.0 cm"),

@@ -4,7 +4,7 @@ import ../rules/measures { Measure, rounded_quotient }
 import ../rules/vase { millimeter }
 
 pub table definition(measure: Measure) -> Str {
-  :neck    => "The longest stretch above the belly that's at most three fifths as wide."
+  :neck    => "The longest stretch, above a lobe or the belly, that's at most three fifths as wide as the belly. A lobe is a bump that's wider than that, and at least an eighth of the way up."
   :bumps   => "The places where the wall swells out and turns back in, including the belly."
   :height  => "From the foot to the lip."
   :belly   => "The widest bump, or the lower half if that's wider, leaving out the foot and rim."

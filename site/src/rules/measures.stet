@@ -78,14 +78,27 @@ pub fn belly_of(vase: Vase) -> Ring {
   widest
 }
 
-spec fn is_narrow_stretch(vase: Vase, belly: Ring, bottom: Int, top: Int) -> Bool {
-  belly < bottom < top <= lip
-    and every ring in bottom..=top { 5 * vase.radii[ring] <= 3 * vase.radii[belly] }
-}
-
 // A bump that's more than three fifths as wide as the belly, and at least an eighth of the way up.
 spec fn is_lobe(vase: Vase, bump: Ring) -> Bool {
   5 * vase.radii[bump] > 3 * vase.radii[belly_of(vase)] and 8 * bump >= lip
+}
+
+fn lowest_lobe_or_belly(vase: Vase) -> Ring {
+  claim result == belly_of(vase) or (bumps_of(vase).has(result) and is_lobe(vase, result))
+  claim result <= belly_of(vase)
+  claim every bump in bumps_of(vase) {
+    if is_lobe(vase, bump) { result <= bump }
+  }
+
+  belly = belly_of(vase)
+  var lowest = belly
+  for bump in bumps_of(vase) {
+    if body_bottom <= bump < lowest and 5 * vase.radii[bump] > 3 * vase.radii[belly] {
+      lowest = bump
+    }
+  }
+
+  lowest
 }
 
 spec fn could_be_neck(vase: Vase, bottom: Int, top: Int) -> Bool {
@@ -104,17 +117,24 @@ pub fn neck_of(vase: Vase) -> (Ring, Ring)? {
     }
   }
 
+  // A stem is no neck: below a neck there's the belly, or a wider place that's above the foot.
+  claim if result is some(neck) {
+    belly_of(vase) < neck.0
+      or any ring in body_bottom..neck.0 { vase.radii[ring] > vase.radii[neck.0] }
+  }
+
   belly = belly_of(vase)
+  lowest = lowest_lobe_or_belly(vase)
   var stretches = List<(Ring, Ring)>()
-  var bottom = belly + 1
-  for ring in belly + 1..ring_count {
-    invariant belly < bottom <= ring
-    invariant bottom == belly + 1 or 5 * vase.radii[bottom - 1] > 3 * vase.radii[belly]
+  var bottom = lowest + 1
+  for ring in lowest + 1..ring_count {
+    invariant lowest < bottom <= ring
+    invariant bottom == lowest + 1 or 5 * vase.radii[bottom - 1] > 3 * vase.radii[belly]
     invariant every below in bottom..ring { 5 * vase.radii[below] <= 3 * vase.radii[belly] }
-    invariant every stretch in stretches { is_narrow_stretch(vase, belly, stretch.0, stretch.1) }
+    invariant every stretch in stretches { could_be_neck(vase, stretch.0, stretch.1) }
     invariant every low in 0..=lip {
       every high in 0..ring {
-        if is_narrow_stretch(vase, belly, low, high) {
+        if could_be_neck(vase, low, high) {
           any stretch in stretches { stretch.1 - stretch.0 >= high - low }
         }
       }

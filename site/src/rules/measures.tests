@@ -115,9 +115,9 @@ test "a copy that has only its foot and rim wrong has a steady belly" (
   expect change.abs() < Measure.belly.least_change
 }
 
-test "a neck is above the belly, and narrower" (vase: Vase) {
+test "a neck is above the belly or the foot, and narrower than the belly" (vase: Vase) {
   (bottom, top) = neck_of(vase) else return
-  expect belly_of(vase) < bottom < top
+  expect min(belly_of(vase), 3) < bottom < top
   expect vase.radii[bottom..top + 1].all(radius => radius < vase.radii[belly_of(vase)])
 }
 
@@ -128,6 +128,25 @@ test "a waist is a neck, whichever lobe is wider" (lower: u8, upper: u8) {
   vase.radii[20] = 800 + Int(upper)
 
   expect neck_of(vase) == some((9, 15))
+}
+
+test "a lobe is over three fifths as wide as the belly, and at least an eighth of the way up" {
+  necks = [(3, 601), (3, 600), (2, 601)].map(((ring, radius)) => {
+    var vase = cylinder(2400, 700)
+    for below in 0..=15 { vase.radii[below] = 400 }
+    vase.radii[20] = 1000
+    vase.radii[ring] = radius
+    neck_of(vase)
+  })
+
+  expect necks == [some((4, 15)), none, none]
+}
+
+test "a wall that's very near three fifths makes the pagoda's neck jump" {
+  var made = Antique.pagoda.vase()
+  made.radii[15] -= 12
+
+  expect Measure.neck.of(made) == 1900
 }
 
 test "a cone balances where its trapezoid does" {
