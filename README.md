@@ -47,8 +47,6 @@ that you remember, which you can save as a postcard.
   measures to agree by chance. A simulated player with no bias, off by up to 8 mm on the wall and 15
   mm in height, was told of a habit in four mornings out of five, short or full. Higher thresholds
   or a larger majority would cut that, and would miss more real habits.
-- **Should the first screen have vases of its own?** It shows up to nine of the twelve antiques for
-  as long as the player cares to study them.
 - **Should a save outlast a crash?** A browser that's killed can lose its last minute of saves.
   Stet's `:unsent` storage would keep them, but the mornings already saved would have to be moved.
 
@@ -108,6 +106,7 @@ the gap, the order of the habits and the rest of the shaping are only tested.
 
 - A short morning has three families, each copied three times, and a full one has five, each copied
   four times. The other vases come just once, and don't count as lineages.
+- The first screen's counter has nine bowls, cups and lidded jars, which no customer brings.
 - "Exactly" is about shape. A copy leaves as wet clay and returns glazed. The glaze and the customer
   go by the turn, so neither says anything about a lineage.
 - A drift runs from a family's original to its last copy. A change below the threshold that the

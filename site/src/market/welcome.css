@@ -29,6 +29,6 @@ h1 { margin: 0; font-size: clamp(2.2rem, 6vw, 3.4rem); font-style: italic; font-
 .lengths button[aria-pressed="true"] { border-color: var(--ink); background: var(--linen) }
 .primary { justify-self: center; width: min(24rem, 100%); min-height: 3rem; font-size: 1.1rem }
 
-/* The row of vases is wider than most windows, and runs off both sides. */
+/* The row of pots is wider than most windows, and runs off both sides. */
 svg { z-index: 1; width: auto; max-width: none; height: 28dvh; aspect-ratio: 2400 / 410; margin-block: 1rem -1rem }
 .counter { align-self: stretch; height: 9dvh }

@@ -1,14 +1,14 @@
 // The first screen. It mustn't let on that the player's copies will come back.
-import ../drawing/pot { Pot, glaze_at }
+import ../drawing/pot { glaze_at }
 import ../drawing/scenery { Scenery }
 import ../game
-import ../rules/antiques { Antique }
 import ../rules/queue { Length }
+import ./wares { Ware, WarePot }
 
-// The vases on the counter, and where each one stands.
-const wares: List<(Antique, Int)> = [
-  (:amphora, 0), (:gourd, -245), (:bottle, 245), (:moon, 530), (:plum, -490), (:trumpet, 790),
-  (:krater, -770), (:pagoda, -1030), (:pear, 1020),
+// The pots on the counter, and where each one stands.
+const stock: List<(Ware, Int)> = [
+  (:biscuit_jar, 0), (:cup, -255), (:stein, 210), (:tureen, 510), (:spice_jar, -455), (:mug, 765),
+  (:mixing_bowl, -705), (:crock, -1000), (:noodle_bowl, 1030),
 ]
 
 pub view Welcome() {
@@ -39,8 +39,10 @@ pub view Welcome() {
       <button class="primary" autofocus>"Open the stall"</button>
     </form>
     <svg viewBox="-1200 -400 2400 410" preserveAspectRatio="xMidYMax meet" aria-hidden="true">
-      for i, ware in wares key i {
-        <g transform="translate({ware.1} 0)"><Pot vase={ware.0.vase()} glaze={glaze_at(i)}/></g>
+      for i, ware in stock key i {
+        <g class="ware" transform="translate({ware.1} 0) scale(0.9)">
+          <WarePot ware={ware.0} glaze={glaze_at(i)}/>
+        </g>
       }
     </svg>
     <div class="counter"></div>

@@ -21,9 +21,11 @@ pub table Antique | title: Str     | height: Int | profile: [Int; 13] {
 
 pub Antique is Json
 
-pub fn Antique.vase(self) -> Vase {
-  var made = cylinder(@height * millimeter, min_radius)
-  for ring in 0..ring_count { made.radii[ring] = radius_at(@profile, ring) }
+pub fn Antique.vase(self) -> Vase { from_profile(@height, @profile) }
+
+pub fn from_profile(height: Int, profile: [Int; 13]) -> Vase {
+  var made = cylinder(height * millimeter, min_radius)
+  for ring in 0..ring_count { made.radii[ring] = radius_at(profile, ring) }
   made
 }
 
