@@ -40,15 +40,12 @@ that you remember, which you can save as a postcard.
   A whole look can be had again too, if the browser had no room to save that it was given.
 - **A neck's figure can jump** where the wall is very near three fifths as wide as the belly. Push
   the pagoda's top bump in by 1.2 mm, and its neck goes from 12.7 to 19.0 cm.
-
-## Questions for the owner
-
-- **Should a habit take more than a majority?** The brief's rule is kept, but there are seven
-  measures to agree by chance. A simulated player with no bias, off by up to 8 mm on the wall and 15
-  mm in height, was told of a habit in four mornings out of five, short or full. Higher thresholds
-  or a larger majority would cut that, and would miss more real habits.
-- **Should a save outlast a crash?** A browser that's killed can lose its last minute of saves.
-  Stet's `:unsent` storage would keep them, but the mornings already saved would have to be moved.
+- **Chance alone names a habit in about four mornings out of five.** A habit takes only a majority
+  of the families, and there are seven measures on which they can agree. A simulated player with no
+  bias, off by up to 8 mm on the wall and 15 mm in height, was told of one in 805 of 1,000 short
+  mornings, and 792 of 1,000 full ones.
+- **Saves may not outlast a killed browser,** which can lose its last minute of copies, clay and
+  looks.
 
 ## Its rules
 
@@ -60,11 +57,19 @@ the right values, draws and words their answers truly, and doesn't panic is only
 - *Proved:* Handing over a copy records it unchanged, and none of a morning's methods changes its
   queue or an earlier copy. A customer's vase is the latest copy in its lineage, or the antique if
   there's none.
-- *Checked by the compiler:* Only two functions save anything: one the morning, and one the clay.
+- *Checked by the compiler:* Only three functions save anything: one the morning, one the clay, and
+  one that a look was given. The end of a look can save only by the last of those.
 - *Only tested:* The clay on the wheel is what gets recorded, whether it was shaped by mouse, touch
   or keys, smoothed, undone or redone. It survives a reload, and is drawn faithfully and at the same
   scale. A tab that has fallen behind leaves the saved morning alone, whether it opens the stall,
   hands over a copy or starts over.
+
+**Each customer gives one look, of three whole seconds.**
+
+- *Only tested:* The clay comes after three seconds in which the vase could be seen, however they
+  were interrupted, and the bar agrees with the time that's left. After that, no reload or other tab
+  shows the vase during that visit, even a tab that slept through it. No tab's look changes
+  another's saved clay or copies.
 
 **The same lineage never appears twice in a row.**
 
@@ -86,7 +91,7 @@ the right values, draws and words their answers truly, and doesn't panic is only
   eighth, and the lower half above the bottom eighth. The neck is the longest stretch that's at most
   three fifths as wide as the belly, and above the belly or a lobe. A lobe is a bump that was found,
   is wider than that, and is at least an eighth of the way up. So a waist counts, whichever lobe is
-  wider, and a stem with only the foot below it doesn't, unless that foot is the belly.
+  wider. A stem with only the foot below it doesn't, unless the belly is in that foot.
 - *Only tested:* The proof about habits takes the measures and their thresholds as given. Finding
   the bumps, working out each measure's figure, and each threshold's edge are tested. So is the
   wording of all fourteen habits, on the cards, the shelves and the postcard.
@@ -123,7 +128,8 @@ the gap, the order of the habits and the rest of the shaping are only tested.
 ## The code
 
 In site/src, rules/ has the rules and their claims, with no state or views. game.stet has the saved
-morning, market/ the stall and the wheel, noon/ the last screen, and drawing/ the pictures.
+morning and times the look, and draft.stet and last_look.stet save the visit that's under way.
+market/ has the stall and the wheel, noon/ the last screen, and drawing/ the pictures.
 
 It uses Stet's look, icons, dialog, tabs, shortcuts and extra/undo. It leaves out extra/data_table,
 since the shelves and bars are pictures with nothing to sort or filter, and extra/gestures, which
