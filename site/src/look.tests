@@ -238,7 +238,7 @@ test "two windows that look at once both go to the wheel when the first look is 
   expect first.is_visible(wheel)
 }
 
-test "clay that was saved before looks were still opens, and opening it saves nothing" {
+test "clay that an older page saved still opens, and opening it saves nothing" {
   tab = open_morning(small_morning)
   clay = Antique.gourd.vase()
   tab.store(
@@ -253,4 +253,13 @@ test "clay that was saved before looks were still opens, and opening it saves no
   tab.click("Undo")
   tab.reload()
   expect clay_in(tab) == lump
+}
+
+test "a whole look in a morning that's then cleared doesn't count for the next morning" {
+  tab = open_tab("/")
+  tab.click("Open the stall")
+  take_a_look(tab)
+  tab.reload()
+  for button in ["Start over", "Clear it", "Open the stall", "Show me"] { tab.click(button) }
+  expect_look_of(tab, 3s)
 }

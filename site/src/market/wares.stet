@@ -6,22 +6,24 @@ import ../rules/vase { Vase, lip }
 
 // The sizes are in millimeters, and a profile has the radius of every other ring from the foot up.
 pub table Ware | has_lid: Bool | handles: Int | height: Int | profile: [Int; 13] {
-  biscuit_jar  | true  | 0 | 290 | [84, 96, 99, 100, 100, 100, 100, 100, 100, 100, 98, 88, 88]
-  spice_jar    | true  | 0 | 230 | [66, 76, 74, 69, 66, 64, 64, 64, 66, 69, 74, 76, 66]
-  crock        | true  | 2 | 260 | [80, 86, 91, 96, 100, 104, 107, 110, 112, 113, 114, 114, 114]
-  tureen       | true  | 2 | 160 | [66, 62, 80, 96, 108, 117, 123, 127, 130, 131, 132, 132, 134]
-  stein        | true  | 1 | 280 | [86, 84, 77, 75, 73, 72, 70, 69, 67, 66, 64, 63, 62]
-  mug          | false | 1 | 190 | [66, 73, 76, 77, 77, 77, 77, 77, 77, 77, 77, 78, 80]
-  cup          | false | 1 | 160 | [42, 40, 54, 66, 75, 82, 87, 90, 92, 94, 95, 97, 100]
-  mixing_bowl  | false | 0 | 170 | [60, 62, 84, 101, 114, 124, 132, 138, 142, 145, 147, 148, 150]
-  noodle_bowl  | false | 0 | 160 | [50, 49, 58, 70, 82, 93, 103, 112, 120, 127, 134, 140, 146]
+  biscuit_jar  | true          | 0            | 290         | [84, 96, 99, 100, 100, 100, 100, 100, 100, 100, 98, 88, 88]
+  spice_jar    | true          | 0            | 230         | [66, 76, 74, 69, 66, 64, 64, 64, 66, 69, 74, 76, 66]
+  crock        | true          | 2            | 260         | [80, 86, 91, 96, 100, 104, 107, 110, 112, 113, 114, 114, 114]
+  tureen       | true          | 2            | 160         | [66, 62, 80, 96, 108, 117, 123, 127, 130, 131, 132, 132, 134]
+  stein        | true          | 1            | 280         | [86, 84, 77, 75, 73, 72, 70, 69, 67, 66, 64, 63, 62]
+  mug          | false         | 1            | 190         | [66, 73, 76, 77, 77, 77, 77, 77, 77, 77, 77, 78, 80]
+  cup          | false         | 1            | 160         | [42, 40, 54, 66, 75, 82, 87, 90, 92, 94, 95, 97, 100]
+  mixing_bowl  | false         | 0            | 170         | [60, 62, 84, 101, 114, 124, 132, 138, 142, 145, 147, 148, 150]
+  noodle_bowl  | false         | 0            | 160         | [50, 49, 58, 70, 82, 93, 103, 112, 120, 127, 134, 140, 146]
 }
 
 pub view WarePot(ware: Ware, glaze: Glaze) {
   body = from_profile(ware.height, ware.profile)
 
   for handle in 0..ware.handles {
-    <g transform="scale({1 - 2 * handle} 1)"><Handle body={body} glaze={glaze} is_small={ware.handles == 2}/></g>
+    <g transform="scale({1 - 2 * handle} 1)">
+      <Handle body={body} glaze={glaze} is_small={ware.handles == 2}/>
+    </g>
   }
   <Pot vase={body} glaze={glaze}/>
   if ware.has_lid { <Lid body={body} glaze={glaze}/> }
@@ -52,10 +54,28 @@ view Lid(body: Vase, glaze: Glaze) {
     <g stroke="none">
       for layer in 1..=6 {
         inner = radius * (1.0 - F64(layer * layer) / 40.0)
-        <path d="M 0 -50 A {radius} 42 0 0 1 {radius} -8 H {inner} A {inner} 42 0 0 0 0 -50" fill="#24100a" opacity="0.05"/>
-        <ellipse cx={-0.42 * radius} cy="-28" rx={radius * F64(layer) / 24.0} ry={2 * layer} fill="white" opacity="0.04"/>
+        <path
+          d="M 0 -50 A {radius} 42 0 0 1 {radius} -8 H {inner} A {inner} 42 0 0 0 0 -50"
+          fill="#24100a"
+          opacity="0.05"
+        />
+        <ellipse
+          cx={-0.42 * radius}
+          cy="-28"
+          rx={radius * F64(layer) / 24.0}
+          ry={2 * layer}
+          fill="white"
+          opacity="0.04"
+        />
       }
     </g>
-    <rect x={-radius - 8.0} y="-10" width={2.0 * radius + 16.0} height="15" rx="7" fill={glaze.trim}/>
+    <rect
+      x={-radius - 8.0}
+      y="-10"
+      width={2.0 * radius + 16.0}
+      height="15"
+      rx="7"
+      fill={glaze.trim}
+    />
   </g>
 }
