@@ -33,6 +33,25 @@ family's descent by seven measures, cards name your habits, and the families' ou
 over each other to show whether they drew together. The average of their last copies is the vase
 that you remember, which you can save as a postcard.
 
+## The stall's book
+
+**Sign the book** at noon, and this browser keeps the morning under your name. A name has 1 to 20
+characters once its ends are trimmed. Names that differ only in case are one potter, whose first
+spelling stays. A morning is signed once, and after that, starting another asks nothing.
+
+The book opens from noon, and from the first screen after a warning. No tab shows it while a morning
+is under way. Its front has each potter's vase, which is the average of all their families' last
+copies. A potter's page has their lasting habits and their mornings. Each morning opens its whole
+noon again, and can be moved to another name, keeping its date, or removed.
+
+A drift is a **lasting habit** exactly when the potter's families that went that way are more than
+half of them all, and number at least six, plus two for each that went the opposite way. With only
+the majority, it's too soon to say. A signed noon keeps its own verdicts, and marks a card
+**Lasting** while its potter has that lasting habit, in the same direction.
+
+The book holds 100 mornings, and drops none to make room. If it's full, or the browser can't save,
+signing says why and the morning stays unsigned. A damaged morning is left out, with a notice.
+
 ## Limits
 
 - **A look that's cut short by a reload or a closed tab is given again in full,** since an accident
