@@ -63,6 +63,8 @@ signing says why and the morning stays unsigned. A damaged morning is left out, 
   of the families, and there are seven measures on which they can agree. A simulated player with no
   bias, off by up to 8 mm on the wall and 15 mm in height, was told of one in 805 of 1,000 short
   mornings, and 792 of 1,000 full ones.
+- **Chance alone still names a lasting habit now and then.** Of 1,000 such players, 39 had one after
+  three short mornings and 21 after ten. With full mornings, 79 had one after three and 9 after ten.
 - **Saves may not outlast a killed browser,** which can lose its last minute of copies, clay and
   looks.
 

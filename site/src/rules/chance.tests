@@ -1,6 +1,7 @@
 // How often a player with no bias is told of a habit. README.md quotes these figures.
 import random
 import ./habits { drifts_of }
+import ./lasting { findings_of }
 import ./morning { Morning }
 import ./queue { Length }
 import ./vase { millimeter, nearest_height, nearest_radius }
@@ -33,4 +34,23 @@ test "chance alone names a habit in most of a thousand mornings" {
   })
 
   expect with_habits == [805, 792]
+}
+
+// Of a thousand potters, how many have a lasting habit after three mornings, and after ten.
+fn with_lasting_habits(length: Length) -> List<Int> {
+  var counts: List<Int> = [0, 0]
+  for potter in 0..1000 {
+    mornings = List.filled_by(10, day => unbiased_morning(length, u32(10 * potter + day)))
+    for i, played in [3, 10] {
+      findings = findings_of(mornings[..played].flat_map(morning => morning.families()))
+      if findings.any(finding => finding.verdict is :lasting(_)) { counts[i] += 1 }
+    }
+  }
+
+  counts
+}
+
+test "chance alone gives few of a thousand potters a lasting habit" {
+  set_time_limit(120s)
+  expect Length.all.map(with_lasting_habits) == [[39, 21], [79, 9]]
 }

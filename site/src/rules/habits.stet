@@ -25,7 +25,7 @@ pub fn way_of(change: Int, measure: Measure) -> Way? {
 // `changes` has an entry for each family.
 pub data Drift { key measure: Measure, changes: List<Int>, habit: Way? }
 
-spec fn runs(family: Family, measure: Measure, way: Way) -> Bool {
+pub spec fn runs(family: Family, measure: Measure, way: Way) -> Bool {
   first = measure.of(family.links[0].shown)
   last = measure.of(family.links[family.links.size - 1].made)
   (if way == :up { last - first } else { first - last }) >= measure.least_change
@@ -45,6 +45,9 @@ pub fn drift_of(measure: Measure, families: [Family]) -> Drift {
   claim every i, f in families {
     result.changes[i] == measure.of(f.last_copy()) - measure.of(f.original())
   }
+
+  claim result.going(:up).size == families.count(f => runs(f, measure, :up))
+    and result.going(:down).size == families.count(f => runs(f, measure, :down))
 
   habit = if runs_in_most(families, measure, :up) {
     some(Way.up)
