@@ -1,6 +1,9 @@
 // Finished mornings for the book's tests.
+import time
 import ./antiques { Antique }
+import ./book { Entry, id_of }
 import ./morning { Morning }
+import ./names { Name }
 import ./vase { Vase }
 
 pub const taller = 200
@@ -30,3 +33,9 @@ pub fn morning_of(seed: u32, changes: [Int]) -> Morning {
 
 pub fn short_morning(seed: u32, change: Int) -> Morning { morning_of(seed, [change; 3]) }
 pub fn full_morning(seed: u32, change: Int) -> Morning { morning_of(seed, [change; 5]) }
+
+// Day 1 is the first of October 2026.
+pub fn entry_of(name: Name, day: Int, morning: Morning) -> Entry {
+  eve = time.parse("2026-09-30T12:00:00Z") else panic("that's a moment")
+  Entry { id: id_of(morning), name, signed_at: eve + 24h * day, morning }
+}

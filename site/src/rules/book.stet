@@ -1,0 +1,118 @@
+// The stall's book: finished mornings, and the potters who signed them.
+import fnv
+import json { Json }
+import ./ideal { ideal_of }
+import ./lasting { Finding, findings_of }
+import ./morning { Family, Morning }
+import ./names { Name, is_same_potter }
+import ./refusal { Refusal }
+import ./vase { Vase }
+
+const capacity = 100
+
+// Every tab gives a morning the same id. It's also a checksum, which shows up a saved vase that has
+// been damaged into another valid one. Saved entries depend on it, so it mustn't change.
+pub fn id_of(morning: Morning) -> Text {
+  var bytes = List<u8>()
+  for antique in morning.lineages { bytes.extend(antique.name) }
+  for made in morning.copies {
+    bytes.put_le16(u16(made.height))
+    for radius in made.radii { bytes.put_le16(u16(radius)) }
+  }
+
+  "{morning.seed}-{fnv.hash_32(bytes)}"
+}
+
+pub data Entry { key id: Text, name: Name, signed_at: Moment, morning: Morning }
+  where morning.is_over() and id == id_of(morning)
+
+pub Entry is Json { is_saved = true }
+
+pub type Book { pub readonly entries: List<Entry> }
+  // No morning is in the book twice.
+  claim every later in 0..@entries.size {
+    every earlier in 0..later { @entries[earlier].morning != @entries[later].morning }
+  }
+
+pub fn Book.new() -> Book { Book { entries: [] } }
+
+pub fn Book.entry(self, id: Str) -> Entry? { @entries.first_where(entry => entry.id == id) }
+
+// Takes in an entry that has been saved, unless its morning is already here.
+pub fn Book.include(edit self, entry: Entry) {
+  claim @entries == if old @entry(entry.id) is none { old @entries + [entry] } else { old @entries }
+
+  if @entry(entry.id) is none { @entries.push(entry) }
+}
+
+// A potter who's in the book keeps the spelling that they have there.
+fn Book.spelling_of(self, name: Name) -> Name {
+  claim is_same_potter(result, name)
+  claim if @entries.any(entry => is_same_potter(entry.name, name)) {
+    @entries.any(entry => entry.name == result)
+  } else {
+    result == name
+  }
+
+  @entries.first_where(entry => is_same_potter(entry.name, name))?.name else name
+}
+
+// The entry to save, for a morning that's being signed.
+pub fn Book.signed(self, morning: Morning, name: Name, now: Moment) -> Entry {
+  require morning.is_over()
+
+  claim succeeds == (@entry(id_of(morning)) is none and @entries.size < 100)
+  claim if succeeds {
+    result.morning == morning and result.signed_at == now and result.name == @spelling_of(name)
+  }
+
+  // Saving it can't replace another entry, or repeat one.
+  claim if succeeds {
+    every other in @entries { other.id != result.id and other.morning != morning }
+  }
+
+  id = id_of(morning)
+  if @entry(id) is not none { fail Refusal.already_signed }
+  if @entries.size >= capacity { fail Refusal.full }
+  Entry { id, name: @spelling_of(name), signed_at: now, morning }
+}
+
+// A potter's entries are newest first.
+pub data Potter { key name: Name, entries: List<Entry> }
+
+pub fn Book.potter(self, name: Str) -> Potter? {
+  spec theirs = @entries.filter(entry => is_same_potter(entry.name, name))
+
+  // A potter has each of their own mornings once, and nobody else's.
+  claim (result is none) == theirs.is_empty()
+  claim if result is some(potter) { is_permutation(potter.entries, theirs) }
+
+  entries = @entries
+    .filter(entry => is_same_potter(entry.name, name))
+    .sorted_by(entry => -entry.signed_at.ms())
+  Potter { name: (try entries.last()).name, entries }
+}
+
+// Each potter once, in no particular order.
+pub fn Book.potters(self) -> List<Potter> {
+  var potters = List<Potter>()
+  for entry in @entries {
+    if potters.any(potter => is_same_potter(potter.name, entry.name)) { continue }
+    potters.push(@potter(entry.name) else panic("whoever signed an entry is a potter"))
+  }
+
+  potters
+}
+
+// The same antique in two mornings makes two families.
+pub fn Potter.families(self) -> List<Family> {
+  @entries.flat_map(entry => entry.morning.families())
+}
+
+pub fn Potter.findings(self) -> List<Finding> { findings_of(@families()) }
+
+pub fn Potter.vase(self) -> Vase { ideal_of(@families()) else panic("a potter has families") }
+
+pub fn Entry.vase(self) -> Vase {
+  ideal_of(@morning.families()) else panic("a finished morning has families")
+}

@@ -1,0 +1,32 @@
+// The names that potters sign with.
+import unicode
+import ./refusal { Refusal }
+
+const longest_name = 20
+
+// A character is what a person sees as one, such as a letter along with its accent.
+pub type Name = Text where 1 <= unicode.grapheme_count(it) <= longest_name
+
+pub fn read_name(typed: Str) -> Name {
+  trimmed = unicode.trim(typed)
+  if trimmed.is_empty() { fail Refusal.blank_name }
+  Name.of(trimmed) else fail Refusal.long_name
+}
+
+// Names that differ only in case are one potter.
+pub fn is_same_potter(one: Str, other: Str) -> Bool {
+  unicode.name_key(one) == unicode.name_key(other)
+}
+
+test "a name has 1 to 20 characters once it's trimmed" {
+  character = each("k", "è", "e\u{300}", "陶", "👩‍🎨")
+  expect read_name(character) == character
+  expect read_name("  {character.repeat(20)}\u{a0}") == character.repeat(20)
+  expect read_name(character.repeat(21)) fails Refusal.long_name
+  expect read_name(each("", "   ", "\u{3000}")) fails Refusal.blank_name
+}
+
+test "case doesn't tell potters apart, but an accent does" {
+  expect is_same_potter("Grès", each("GRÈS", "grès", "GRE\u{300}S"))
+  expect not is_same_potter("Grès", "Gres")
+}
