@@ -1,5 +1,6 @@
 import widgets/dialog
 import widgets/shortcuts { Command }
+import ./book/ledger
 import ./draft
 import ./game
 import ./last_look
@@ -10,7 +11,7 @@ import ./market/wheel
 import ./noon/noon { Noon }
 
 // Only code that checks for another tab's work may save a morning.
-claim never uses Storage.set except [game.replace_morning, draft.keep, last_look.keep]
+claim never uses Storage.set except [game.replace_morning, draft.keep, last_look.keep, ledger.sign]
 
 type Shortcut = undo | redo
 

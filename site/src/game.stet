@@ -3,6 +3,7 @@ import json { Json }
 import storage
 import tab
 import widgets/dialog
+import ./book/ledger
 import ./draft
 import ./last_look
 import ./market/potter
@@ -52,13 +53,15 @@ pub action ask_to_start_over() {
   skip if running
 
   asked_about = @today
+  is_in_book = asked_about is some(morning) and morning.is_over() and ledger.is_signed(morning)
   detail = "The vases that you've made this morning will be lost."
-  if await dialog.confirm(
-    "Clear the stall?",
-    detail: detail,
-    accept: "Clear it",
-    is_destructive: true,
-  ) {
+  if is_in_book
+      or await dialog.confirm(
+        "Clear the stall?",
+        detail: detail,
+        accept: "Clear it",
+        is_destructive: true,
+      ) {
     start_visit()
     replace_morning(asked_about, none)
   }

@@ -1,5 +1,8 @@
 // The last screen, where the secret comes out.
+import ../book/ledger
+import ../book/signature { Signature }
 import ../game
+import ../rules/book { id_of }
 import ../rules/habits { drifts_of }
 import ../rules/ideal { ideal_of }
 import ../rules/measures { Measure }
@@ -12,6 +15,7 @@ import ./shelves { Shelves }
 pub view Noon(morning: Morning) {
   live families = morning.families()
   live drifts = drifts_of(morning)
+  live entry = ledger.book.entry(id_of(morning))
   live returns = @families.sum(family => family.links.size - 1)
 
   // The shelves open on the strongest habit.
@@ -55,8 +59,11 @@ pub view Noon(morning: Morning) {
       </section>
     }
     <footer>
+      <Signature morning={morning} entry={@entry}/>
       <p>"Now pass it to a friend, and don't tell them."</p>
-      <button class="primary" on.click={game.ask_to_start_over()}>"Start another morning"</button>
+      <button class.primary={@entry is not none} on.click={game.ask_to_start_over()}>
+        "Start another morning"
+      </button>
     </footer>
   </main>
 }

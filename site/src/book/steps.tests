@@ -1,0 +1,38 @@
+import json
+import test_tabs { BrowserTab, css, open_blank_tab }
+import ../helpers { saved_text }
+import ../rules/book { Entry }
+import ../rules/morning { Morning }
+
+pub const name_field = "Potter's name"
+
+pub fn key_of(entry: Entry) -> Text { "book/{entry.id}" }
+
+// Opens the page with these entries in its book, and with this as the current morning.
+pub fn open_with(entries: [Entry], today: Morning?) -> BrowserTab {
+  tab = open_blank_tab()
+  for entry in entries { tab.store(:local, key_of(entry), json.encode(entry)) }
+  if today is some(morning) { tab.store(:local, "morning", saved_text(morning)) }
+  tab.visit("/")
+  tab
+}
+
+// What can be read of the saved book, in the order of its mornings' seeds.
+pub fn saved_entries(tab: BrowserTab) -> List<Entry> {
+  tab.stored_keys(:local)
+    .filter(key => key.starts_with("book/"))
+    .filter_map(key => json.try_decode<Entry>(try tab.stored(:local, key)))
+    .sorted_by(entry => entry.morning.seed)
+}
+
+pub fn saved_names(tab: BrowserTab) -> List<Text> {
+  saved_entries(tab).map(entry => Text(entry.name))
+}
+
+pub fn sign_as(tab: BrowserTab, name: Str) {
+  tab.click("Sign the book")
+  tab.type(name_field, name)
+  tab.click("Sign")
+}
+
+pub fn signer(tab: BrowserTab) -> Text? { tab.texts(css(".signature bdi")).first() }
