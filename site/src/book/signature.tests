@@ -1,7 +1,9 @@
 import json
 import test_tabs { css, open_tab, role }
 import ../helpers { saved_text }
-import ../rules/samples { entry_of, short_morning, taller }
+import ../rules/samples {
+  entry_of, full_morning, morning_of, short_morning, shorter, steady, taller,
+}
 import ./steps { key_of, name_field, open_with, saved_entries, saved_names, sign_as, signer }
 
 with test_tabs
@@ -116,4 +118,33 @@ test "with the browser's storage full, the morning stays unsigned until there's 
   tab.set_storage_full(false)
   sign_as(tab, "Kiln")
   expect signer(tab) == "Kiln"
+}
+
+test "a noon's card is marked once signing makes its habit last, and not for another potter" {
+  (name, marks) = each(("KILN", 1), ("ash", 0))
+  tab = open_with([entry_of("Kiln", 1, short_morning(1, taller))], today())
+  expect tab.count(css(".lasting")) == 0
+  sign_as(tab, name)
+  expect tab.count(css("#habit-height .lasting", text: "Lasting")) == marks
+  expect tab.texts(css(".habit h3, .habit p"))
+    == ["You build taller", "In 3 of 3 families, by 2.0 cm on average."]
+}
+
+test "a third morning keeps the mark with eight taller families to one shorter, but not seven" {
+  (moon_jar, marks) = each((steady, 0), (taller, 1))
+  earlier = [1, 2].map(day => entry_of("Kiln", day, short_morning(u32(day), taller)))
+  tab = open_with(earlier, morning_of(3, [taller, moon_jar, shorter]))
+  sign_as(tab, "Kiln")
+  expect tab.count(css(".lasting")) == marks
+  tab.store(:local, "morning", saved_text(earlier[0].morning))
+  expect tab.is_visible("You build taller") and tab.count(css(".lasting")) == marks
+}
+
+test "a card that runs against its potter's lasting habit stays, unmarked" {
+  earlier = [1, 2, 3].map(day => entry_of("Kiln", day, full_morning(u32(day), shorter)))
+  tab = open_with(earlier, today())
+  sign_as(tab, "Kiln")
+  expect tab.is_visible("You build taller") and tab.count(css(".lasting")) == 0
+  tab.store(:local, "morning", saved_text(earlier[0].morning))
+  expect tab.is_visible("You build shorter") and tab.count(css(".lasting")) == 1
 }

@@ -1,8 +1,9 @@
 .habits { display: grid; grid-template-columns: repeat(auto-fill, minmax(min(19rem, 100%), 1fr)); gap: 1rem }
-.habit { display: flex; flex-direction: column; gap: 0.5rem; padding: 1.1rem; border: 1px solid var(--rule); border-radius: 0.8rem; background: var(--paper) }
+.habit { position: relative; display: flex; flex-direction: column; gap: 0.5rem; padding: 1.1rem; border: 1px solid var(--rule); border-radius: 0.8rem; background: var(--paper) }
 .habit h3 { margin: 0; color: var(--way); font-size: 1.4rem }
 .habit p { margin: 0; font-size: 0.875rem }
 .habit button { align-self: start; margin-top: auto; color: var(--faded-ink); font-size: 0.85rem; text-decoration: underline }
+.lasting { position: absolute; inset: -0.65rem 1rem auto auto; padding: 0.1rem 0.7rem; border-radius: 1rem; background: var(--way); color: var(--paper); font-size: 0.8rem }
 
 .bars { margin: 0.3rem 0; padding: 0; font-size: 0.8rem; list-style: none }
 .bars li { display: grid; grid-template-columns: 5.2rem minmax(0, 1fr) 6.8rem; align-items: center; gap: 0.3rem; margin: 0 }

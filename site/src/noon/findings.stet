@@ -1,10 +1,12 @@
 // A card for each habit, and a line for each drift that isn't one.
 import ../rules/habits { Drift, Way, way_of }
+import ../rules/lasting { Finding }
 import ../rules/measures { Measure }
 import ../rules/morning { Family }
 import ./words
 
-pub view Findings(families: List<Family>, drifts: List<Drift>, on.show: Measure) {
+// `long_run` has what the book found in all of the signer's mornings, if this one is signed.
+pub view Findings(families: List<Family>, drifts: List<Drift>, long_run: List<Finding>, on.show: Measure) {
   live others = drifts.filter(drift => drift.habit is none)
 
   if @others.size == drifts.size {
@@ -15,6 +17,9 @@ pub view Findings(families: List<Family>, drifts: List<Drift>, on.show: Measure)
       way = drift.habit else continue
       <article class="habit way-{way.name}" id="habit-{drift.measure.name}">
         <h3>{words.headline(drift.measure, way)}</h3>
+        if long_run.any(it => it.drift.measure == drift.measure and it.verdict == :lasting(way)) {
+          <strong class="lasting">"Lasting"</strong>
+        }
         <p>{evidence(drift, way)}</p>
         <Bars drift={drift} families={families}/>
         <button class="link" on.click={on.show(drift.measure)}>

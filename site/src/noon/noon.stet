@@ -16,6 +16,8 @@ pub view Noon(morning: Morning) {
   live families = morning.families()
   live drifts = drifts_of(morning)
   live entry = ledger.book.entry(id_of(morning))
+  live signer = if @entry is some(signed) { ledger.book.potter(signed.name) } else { none }
+  live long_run = @signer?.findings() else []
   live returns = @families.sum(family => family.links.size - 1)
 
   // The shelves open on the strongest habit.
@@ -46,7 +48,12 @@ pub view Noon(morning: Morning) {
       <p>
         "One family can wander by chance. It's only a habit if most of them drifted the same way."
       </p>
-      <Findings families={@families} drifts={@drifts} on.show={show_on_shelves(value)}/>
+      <Findings
+        families={@families}
+        drifts={@drifts}
+        long_run={@long_run}
+        on.show={show_on_shelves(value)}
+      />
     </section>
     if ideal_of(@families) is some(ideal) {
       <section>
