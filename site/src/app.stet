@@ -1,6 +1,8 @@
 import widgets/dialog
 import widgets/shortcuts { Command }
+import ./book/bookmark
 import ./book/ledger
+import ./book/pages { Pages }
 import ./draft
 import ./game
 import ./last_look
@@ -35,8 +37,9 @@ fn press_key(event: KeyEvent) {
 view Page() {
   <div class="light" on.keydown={press_key(event)}>
     match game.today {
+      _ if bookmark.is_open => <Pages/>
       none => <Welcome/>
-      some(morning) if game.turn < morning.customers() => <Stall morning={morning}/>
+      some(morning) if game.is_under_way => <Stall morning={morning}/>
       some(morning) => <Noon key={morning.seed} morning={morning}/>
     }
     <dialog.ConfirmDialog/>

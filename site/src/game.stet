@@ -34,6 +34,10 @@ pub live today = @saved.value.morning
 // A copy is saved as soon as it's handed over, while its customer is still saying thanks.
 pub live turn = max((@today?.turn() else 0) - (if @phase == :thanking { 1 } else { 0 }), 0)
 
+pub live is_under_way = @today is some(morning) and @turn < morning.customers()
+
+pub fn read_again() { @saved.read_again() }
+
 // Returns false if `seen` is no longer the saved morning. This tab then catches up with the one
 // that changed it, and overwrites nothing.
 fn replace_morning(seen: Morning?, next: Morning?) -> ignorable Bool {
@@ -88,7 +92,7 @@ pub fn look_left() -> Duration {
   }
 }
 
-// The question about starting over is the page's only dialog.
+// The question about starting over is the only dialog during a morning.
 live can_see_stand = tab.visible and not ask_to_start_over.running
 
 // The vase is uncovered, and its time runs, only while the player can see it.

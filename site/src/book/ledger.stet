@@ -17,6 +17,7 @@ var reading = read_saved()
 live other_tabs = storage.watch(prefix, on.outside_change: read_again())
 
 pub live book = @reading.book
+pub live is_empty = @book.entries.is_empty()
 pub live potters = alphabetical(@book.potters())
 
 fn alphabetical(take listed: List<Potter>) -> List<Potter> {

@@ -36,3 +36,13 @@ pub fn sign_as(tab: BrowserTab, name: Str) {
 }
 
 pub fn signer(tab: BrowserTab) -> Text? { tab.texts(css(".signature bdi")).first() }
+
+// Opens a book of these entries from the first screen.
+pub fn open_book(entries: [Entry]) -> BrowserTab {
+  tab = open_with(entries, none)
+  for button in ["Open the book", "Open it"] { tab.click(button) }
+  tab
+}
+
+pub fn heading(tab: BrowserTab) -> Text { tab.texts(css("h1")).join("") }
+pub fn potters_in(tab: BrowserTab) -> List<Text> { tab.texts(css(".potter")) }

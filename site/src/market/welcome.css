@@ -28,6 +28,7 @@ h1 { margin: 0; font-size: clamp(2.2rem, 6vw, 3.4rem); font-style: italic; font-
 .lengths button { display: grid; justify-content: center; gap: 0; padding: 0.5rem; border: 2px solid var(--rule); border-radius: 0.6rem; text-align: center }
 .lengths button[aria-pressed="true"] { border-color: var(--ink); background: var(--linen) }
 .primary { justify-self: center; width: min(24rem, 100%); min-height: 3rem; font-size: 1.1rem }
+.ghost { justify-self: center; margin-block: -0.4rem; color: var(--faded-ink) }
 
 /* The row of pots is wider than most windows, and runs off both sides. */
 svg { z-index: 1; width: auto; max-width: none; height: 28dvh; aspect-ratio: 2400 / 410; margin-block: 1rem -1rem }

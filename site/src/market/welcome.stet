@@ -1,4 +1,7 @@
 // The first screen. It mustn't let on that the player's copies will come back.
+import icons { Icon }
+import ../book/bookmark
+import ../book/ledger
 import ../drawing/pot { glaze_at }
 import ../drawing/scenery { Scenery }
 import ../game
@@ -37,6 +40,11 @@ pub view Welcome() {
         }
       </div>
       <button class="primary" autofocus>"Open the stall"</button>
+      if not ledger.is_empty {
+        <button type="button" class="ghost" on.click={bookmark.ask_to_open()}>
+          <Icon name={icons.book_open}/>"Open the book"
+        </button>
+      }
     </form>
     <svg viewBox="-1200 -400 2400 410" preserveAspectRatio="xMidYMax meet" aria-hidden="true">
       for i, ware in stock key i {

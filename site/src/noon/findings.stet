@@ -6,7 +6,12 @@ import ../rules/morning { Family }
 import ./words
 
 // `long_run` has what the book found in all of the signer's mornings, if this one is signed.
-pub view Findings(families: List<Family>, drifts: List<Drift>, long_run: List<Finding>, on.show: Measure) {
+pub view Findings(
+  families: List<Family>,
+  drifts: List<Drift>,
+  long_run: List<Finding>,
+  on.show: Measure,
+) {
   live others = drifts.filter(drift => drift.habit is none)
 
   if @others.size == drifts.size {

@@ -1,4 +1,6 @@
 // The last screen, where the secret comes out.
+import icons { Icon }
+import ../book/bookmark
 import ../book/ledger
 import ../book/signature { Signature }
 import ../game
@@ -67,6 +69,11 @@ pub view Noon(morning: Morning) {
     }
     <footer>
       <Signature morning={morning} entry={@entry}/>
+      if not ledger.is_empty {
+        <button on.click={bookmark.open_front()}>
+          <Icon name={icons.book_open}/>"Open the book"
+        </button>
+      }
       <p>"Now pass it to a friend, and don't tell them."</p>
       <button class.primary={@entry is not none} on.click={game.ask_to_start_over()}>
         "Start another morning"
