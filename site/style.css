@@ -26,6 +26,13 @@ h1, h2, h3 { font-family: var(--font-heading); letter-spacing: -0.01em; text-wra
 .way-up { --way: var(--rust) }
 .way-down { --way: var(--teal) }
 
+/* Noon and the book have the same cards. */
+.habits { display: grid; grid-template-columns: repeat(auto-fill, minmax(min(19rem, 100%), 1fr)); gap: 1rem }
+.habit { position: relative; display: flex; flex-direction: column; gap: 0.5rem; padding: 1.1rem; border: 1px solid var(--rule); border-radius: 0.8rem; background: var(--paper) }
+.habit h3 { margin: 0; color: var(--way); font-size: 1.4rem }
+.habit p { margin: 0; font-size: 0.875rem }
+.none-found { margin: 0; font: italic 1.5rem var(--font-heading) }
+
 .counter {
   border-top: 1.3rem solid #c58d55;
   background: repeating-linear-gradient(90deg, var(--wood) 0 7rem, #8b5a30 0 7.15rem, #a06938 0 14rem, #8b5a30 0 14.15rem);

@@ -6,12 +6,19 @@ import ../game
 import ./ledger
 
 var was_opened = false
+var potter_name: Text? = none
 
 pub live is_open = @was_opened and not game.is_under_way
+pub live potter = if @potter_name is some(name) { ledger.book.potter(name) } else { none }
 
-pub fn open_front() {
+pub fn open_front() { turn_to(none) }
+pub fn open_potter(name: Str) { turn_to(name) }
+
+fn turn_to(take name: Text?) {
   catch_up()
   @was_opened = not game.is_under_way
+  @potter_name = name
+  Window.scroll("html", 0, 0)
 }
 
 pub fn close() { @was_opened = false }
@@ -33,6 +40,13 @@ task wake_up {
   restart on tab.visible
 
   catch_up()
+}
+
+// A page that has gone doesn't come back by itself if its name is signed again.
+task forget_potter {
+  run while @potter_name is not none and @potter is none
+
+  @potter_name = none
 }
 
 // The book stays shut afterward, since it may be someone else who's playing.

@@ -29,5 +29,6 @@ li::before { content: ""; position: absolute; z-index: -1; inset: 0 -66rem; marg
 .potter { display: grid; grid-template-columns: minmax(0, 1fr); justify-items: center; gap: 0; width: 100%; padding: 0; border: 0; background: none; outline-offset: -3px }
 svg { display: block; width: 100%; height: auto; overflow: visible }
 .tag { display: grid; max-width: calc(100% - 0.8rem); margin-block: 1.1rem 0.7rem; padding: 0.3rem 0.7rem; border-radius: 0.25rem; background: var(--paper); line-height: 1.25; text-align: center; white-space: pre-wrap; overflow-wrap: anywhere }
+.potter:hover .tag, .potter:focus-visible .tag { background: #ffd977 }
 .tag bdi { font: italic 1.25rem var(--font-heading) }
 .tag small { color: var(--faded-ink); font-size: 0.75rem }

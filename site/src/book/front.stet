@@ -3,6 +3,7 @@ import fnv
 import ../drawing/pot { Glaze, Pot }
 import ../noon/words
 import ../rules/book { Potter }
+import ./bookmark
 import ./ledger
 
 const glazes: List<Glaze> = [:cobalt, :oxblood, :lagoon, :heather, :moss]
@@ -35,7 +36,7 @@ view Place(potter: Potter) {
   live vase = potter.vase()
 
   <li>
-    <div class="potter">
+    <button class="plain potter" on.click={bookmark.open_potter(potter.name)}>
       <svg viewBox="-170 -415 340 415" aria-hidden="true">
         <Pot vase={@vase} glaze={glaze_of(potter)}/>
       </svg>
@@ -45,6 +46,6 @@ view Place(potter: Potter) {
           "{potter.entries.size.with_noun("morning", "mornings")} · {words.centimeters(@vase.height)}"
         </small>
       </span>
-    </div>
+    </button>
   </li>
 }

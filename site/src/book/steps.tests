@@ -3,6 +3,7 @@ import test_tabs { BrowserTab, css, open_blank_tab }
 import ../helpers { saved_text }
 import ../rules/book { Entry }
 import ../rules/morning { Morning }
+import ../rules/samples { entry_of }
 
 pub const name_field = "Potter's name"
 
@@ -46,3 +47,13 @@ pub fn open_book(entries: [Entry]) -> BrowserTab {
 
 pub fn heading(tab: BrowserTab) -> Text { tab.texts(css("h1")).join("") }
 pub fn potters_in(tab: BrowserTab) -> List<Text> { tab.texts(css(".potter")) }
+pub fn turn_to(tab: BrowserTab, name: Str) { tab.click(css(".potter", showing: name)) }
+
+// Opens Kiln's page, where these mornings were signed on one day after another.
+pub fn open_kiln(mornings: [Morning]) -> BrowserTab {
+  tab = open_book(List.filled_by(mornings.size, i => entry_of("Kiln", i + 1, mornings[i])))
+  turn_to(tab, "Kiln")
+  tab
+}
+
+pub fn cards_in(tab: BrowserTab) -> List<Text> { tab.texts(css(".habit h3, .habit p")) }

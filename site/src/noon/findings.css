@@ -1,7 +1,3 @@
-.habits { display: grid; grid-template-columns: repeat(auto-fill, minmax(min(19rem, 100%), 1fr)); gap: 1rem }
-.habit { position: relative; display: flex; flex-direction: column; gap: 0.5rem; padding: 1.1rem; border: 1px solid var(--rule); border-radius: 0.8rem; background: var(--paper) }
-.habit h3 { margin: 0; color: var(--way); font-size: 1.4rem }
-.habit p { margin: 0; font-size: 0.875rem }
 .habit button { align-self: start; margin-top: auto; color: var(--faded-ink); font-size: 0.85rem; text-decoration: underline }
 .lasting { position: absolute; inset: -0.65rem 1rem auto auto; padding: 0.1rem 0.7rem; border-radius: 1rem; background: var(--way); color: var(--paper); font-size: 0.8rem }
 
@@ -13,7 +9,6 @@ svg { display: block; width: 100%; height: 1.5rem }
 .bar { stroke: var(--way); stroke-width: 10 }
 .axis { stroke: var(--ink); vector-effect: non-scaling-stroke }
 
-.none-found { margin: 0; font: italic 1.5rem var(--font-heading) }
 .no-habits h3 { margin: 1.5rem 0 0.5rem; font-size: 1.15rem; font-style: italic; font-weight: 400 }
 .no-habits ul { display: flex; flex-wrap: wrap; gap: 0.5rem; margin: 0; padding: 0; list-style: none }
 .no-habits li { margin: 0; padding: 0.3rem 0.8rem; border: 1px solid var(--rule); border-radius: 1rem; color: var(--faded-ink); font-size: 0.875rem }

@@ -33,17 +33,21 @@ pub view Findings(
       </article>
     }
   </div>
-  if not @others.is_empty() {
-    <div class="no-habits">
-      <h3>"Not habits"</h3>
+  <Tallies heading="Not habits" drifts={@others}/>
+}
+
+pub view Tallies(heading: Str, drifts: List<Drift>, ...div) {
+  if not drifts.is_empty() {
+    <div class="no-habits" ...>
+      <h3>{heading}</h3>
       <ul>
-        for drift in @others { <li><b>"{drift.measure.label}: "</b>{tally(drift)}</li> }
+        for drift in drifts { <li><b>"{drift.measure.label}: "</b>{tally(drift)}</li> }
       </ul>
     </div>
   }
 }
 
-fn evidence(drift: Drift, way: Way) -> Text {
+pub fn evidence(drift: Drift, way: Way) -> Text {
   agreeing = drift.going(way)
   typical = drift.typical_change() else panic("a habit has a typical change")
   size = match drift.measure.unit {
@@ -55,10 +59,14 @@ fn evidence(drift: Drift, way: Way) -> Text {
 }
 
 // Such as "1 wider, 2 steady".
-fn tally(drift: Drift) -> Text {
+pub fn tally(drift: Drift) -> Text {
   var counts = Way.all.map(way => (drift.going(way).size, words.comparison(drift.measure, way)))
   counts.push((drift.going(none).size, "steady"))
   counts.filter(count => count.0 > 0).map(((families, word)) => "{families} {word}").join(", ")
+}
+
+pub fn family_change(measure: Measure, change: Int) -> Text {
+  way_of(change, measure).map(way => words.change_text(measure, way, change)) else "steady"
 }
 
 view Bars(drift: Drift, families: List<Family>) {
@@ -74,7 +82,7 @@ view Bars(drift: Drift, families: List<Family>) {
           <line class="bar" x2={100 * change / largest}/>
           <line class="axis" y1="-10" y2="10"/>
         </svg>
-        <span>{way.map(it => words.change_text(drift.measure, it, change)) else "steady"}</span>
+        <span>{family_change(drift.measure, change)}</span>
       </li>
     }
   </ul>

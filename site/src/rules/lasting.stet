@@ -3,8 +3,8 @@ import ./habits { Drift, Way, drift_of, runs }
 import ./measures { Measure }
 import ./morning { Family }
 
-pub const least_families = 6
-pub const families_per_opposite = 2
+const least_families = 6
+const families_per_opposite = 2
 
 pub type Verdict = lasting(Way) | too_soon | no_habit
 

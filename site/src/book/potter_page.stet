@@ -1,0 +1,52 @@
+// One potter's page of the book.
+import ../drawing/paths { outline }
+import ../drawing/pot { Pot }
+import ../noon/words
+import ../rules/book { Potter }
+import ./front { glaze_of }
+import ./lasting_habits { LastingHabits }
+
+const colors: List<Literal> = ["#ffd977", "#7fcfd0", "#f2957f", "#c9abe0", "#aad58c"]
+
+// A potter's first morning is number 1.
+fn color_of(number: Int) -> Literal { colors[(number - 1) % colors.size] }
+
+pub view PotterPage(potter: Potter) {
+  live vase = potter.vase()
+  live count = potter.entries.size
+
+  <main>
+    <header>
+      <div>
+        <p class="eyebrow">"The stall's book · {@count.with_noun("morning", "mornings")}"</p>
+        <h1 tabindex="-1" autofocus><bdi>{potter.name}</bdi></h1>
+        <p class="summary">
+          "This vase is {words.centimeters(@vase.height)} tall, and is the average of "
+          "{potter.families().size} families' last copies. Each line over it is one morning's own average."
+        </p>
+      </div>
+      <svg
+        class="average"
+        viewBox="-170 -415 340 430"
+        role="img"
+        aria-label="The potter's vase, with each morning's average outlined over it"
+      >
+        <rect x="-160" width="320" height="10" rx="5" fill="#a9703f"/>
+        <Pot vase={@vase} glaze={glaze_of(potter)}/>
+        <g stroke-width={if @count > 10 { "0.6" } else { "1.6" }}>
+          for i, entry in potter.entries {
+            <path class="line" d={outline(entry.vase())} stroke={color_of(@count - i)}/>
+          }
+        </g>
+      </svg>
+    </header>
+    <section>
+      <h2>"Lasting habits"</h2>
+      <p>
+        "A habit lasts if more than half of all the families went that way, and they number at "
+        "least six, plus two for each that went the opposite way."
+      </p>
+      <LastingHabits potter={potter}/>
+    </section>
+  </main>
+}
