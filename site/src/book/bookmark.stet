@@ -3,21 +3,26 @@
 import tab
 import widgets/dialog
 import ../game
+import ../rules/book { Entry }
 import ./ledger
 
 var was_opened = false
 var potter_name: Text? = none
+var entry_id: Text? = none
 
 pub live is_open = @was_opened and not game.is_under_way
 pub live potter = if @potter_name is some(name) { ledger.book.potter(name) } else { none }
+pub live entry = if @entry_id is some(id) { ledger.book.entry(id) } else { none }
 
-pub fn open_front() { turn_to(none) }
-pub fn open_potter(name: Str) { turn_to(name) }
+pub fn open_front() { turn_to(none, none) }
+pub fn open_potter(name: Str) { turn_to(name, none) }
+pub fn open_noon(chosen: Entry) { turn_to(chosen.name, chosen.id) }
 
-fn turn_to(take name: Text?) {
+fn turn_to(take name: Text?, take id: Text?) {
   catch_up()
   @was_opened = not game.is_under_way
   @potter_name = name
+  @entry_id = id
   Window.scroll("html", 0, 0)
 }
 
@@ -42,11 +47,17 @@ task wake_up {
   catch_up()
 }
 
-// A page that has gone doesn't come back by itself if its name is signed again.
+// A page that has gone doesn't come back by itself if it's signed again.
 task forget_potter {
   run while @potter_name is not none and @potter is none
 
   @potter_name = none
+}
+
+task forget_entry {
+  run while @entry_id is not none and @entry is none
+
+  @entry_id = none
 }
 
 // The book stays shut afterward, since it may be someone else who's playing.

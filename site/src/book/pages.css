@@ -1,4 +1,5 @@
-nav { position: sticky; top: 0; z-index: 2; display: flex; align-items: center; gap: 0.5rem; height: 3rem; padding-inline: clamp(0.6rem, 3vw, 1.25rem); background: #2a1a12; color: var(--linen) }
+nav { display: flex; align-items: center; gap: 0.5rem; height: 3rem; padding-inline: clamp(0.6rem, 3vw, 1.25rem); background: #2a1a12; color: var(--linen) }
 nav button { flex: none; display: flex; align-items: center; gap: 0.35rem; width: auto; padding: 0.6rem 0.25rem; font-size: 0.875rem; text-decoration: underline; text-underline-offset: 3px; white-space: nowrap }
 nav button:first-child { margin-inline-end: auto }
 nav button:focus-visible { outline-color: #ffd977 }
+bdi { text-transform: none; overflow-wrap: anywhere }

@@ -1,6 +1,8 @@
 // The stall's book, open at its bookmark.
 import icons { Icon }
+import locale
 import ../game
+import ../noon/noon { Report }
 import ./bookmark
 import ./front { Front }
 import ./potter_page { PotterPage }
@@ -11,11 +13,22 @@ pub view Pages() {
       <Icon name={icons.arrow_left}/>
       if game.today is none { "Back to the market" } else { "Back to noon" }
     </button>
-    if bookmark.potter is not none {
+    if bookmark.entry is some(entry) {
+      <button class="plain" on.click={bookmark.open_potter(entry.name)}>"The potter's page"</button>
+    } else if bookmark.potter is not none {
       <button class="plain" on.click={bookmark.open_front()}>"All potters"</button>
     }
   </nav>
-  if bookmark.potter is some(potter) {
+  if bookmark.entry is some(entry) {
+    <Report key={entry.id} morning={entry.morning} entry={entry}>
+      view caption() {
+        "From the book · " <bdi>{entry.name}</bdi> " · {locale.moment_date(entry.signed_at)}"
+      }
+      <button class="primary" on.click={bookmark.open_potter(entry.name)}>
+        "Back to the book"
+      </button>
+    </Report>
+  } else if bookmark.potter is some(potter) {
     <PotterPage key={potter.name} potter={potter}/>
   } else {
     <Front/>

@@ -5,11 +5,7 @@ import ../noon/words
 import ../rules/book { Potter }
 import ./front { glaze_of }
 import ./lasting_habits { LastingHabits }
-
-const colors: List<Literal> = ["#ffd977", "#7fcfd0", "#f2957f", "#c9abe0", "#aad58c"]
-
-// A potter's first morning is number 1.
-fn color_of(number: Int) -> Literal { colors[(number - 1) % colors.size] }
+import ./mornings { Mornings, color_of }
 
 pub view PotterPage(potter: Potter) {
   live vase = potter.vase()
@@ -47,6 +43,11 @@ pub view PotterPage(potter: Potter) {
         "least six, plus two for each that went the opposite way."
       </p>
       <LastingHabits potter={potter}/>
+    </section>
+    <section>
+      <h2>"Mornings"</h2>
+      <p>"The newest comes first. Each has the average of its own families' last copies."</p>
+      <Mornings potter={potter}/>
     </section>
   </main>
 }

@@ -57,3 +57,4 @@ pub fn open_kiln(mornings: [Morning]) -> BrowserTab {
 }
 
 pub fn cards_in(tab: BrowserTab) -> List<Text> { tab.texts(css(".habit h3, .habit p")) }
+pub fn open_noon(tab: BrowserTab, number: Int) { tab.click("Open its noon: morning {number}") }

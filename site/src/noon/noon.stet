@@ -4,7 +4,7 @@ import ../book/bookmark
 import ../book/ledger
 import ../book/signature { Signature }
 import ../game
-import ../rules/book { id_of }
+import ../rules/book { Entry, id_of }
 import ../rules/habits { drifts_of }
 import ../rules/ideal { ideal_of }
 import ../rules/measures { Measure }
@@ -15,10 +15,27 @@ import ./parade { Parade }
 import ./shelves { Shelves }
 
 pub view Noon(morning: Morning) {
+  live entry = ledger.book.entry(id_of(morning))
+
+  <Report morning={morning} entry={@entry}>
+    view caption() { "12:00 · The stall is closed" }
+    if not ledger.is_empty {
+      <button on.click={bookmark.open_front()}>
+        <Icon name={icons.book_open}/>"Open the book"
+      </button>
+    }
+    <p>"Now pass it to a friend, and don't tell them."</p>
+    <button class.primary={@entry is not none} on.click={game.ask_to_start_over()}>
+      "Start another morning"
+    </button>
+  </Report>
+}
+
+// The whole of a noon, today's or one from the book. The children go at its foot.
+pub view Report(morning: Morning, entry: Entry?, caption: view(), children: view()) {
   live families = morning.families()
   live drifts = drifts_of(morning)
-  live entry = ledger.book.entry(id_of(morning))
-  live signer = if @entry is some(signed) { ledger.book.potter(signed.name) } else { none }
+  live signer = if entry is some(signed) { ledger.book.potter(signed.name) } else { none }
   live long_run = @signer?.findings() else []
   live returns = @families.sum(family => family.links.size - 1)
 
@@ -32,7 +49,7 @@ pub view Noon(morning: Morning) {
 
   <main class="noon">
     <header>
-      <p class="eyebrow">"12:00 · The stall is closed"</p>
+      <p class="eyebrow">caption()</p>
       <h1 tabindex="-1" autofocus>"You've been copying yourself."</h1>
       <p class="secret">
         "{@returns} of the {morning.customers()} vases that you were shown were your own. "
@@ -68,16 +85,8 @@ pub view Noon(morning: Morning) {
       </section>
     }
     <footer>
-      <Signature morning={morning} entry={@entry}/>
-      if not ledger.is_empty {
-        <button on.click={bookmark.open_front()}>
-          <Icon name={icons.book_open}/>"Open the book"
-        </button>
-      }
-      <p>"Now pass it to a friend, and don't tell them."</p>
-      <button class.primary={@entry is not none} on.click={game.ask_to_start_over()}>
-        "Start another morning"
-      </button>
+      <Signature morning={morning} entry={entry}/>
+      children()
     </footer>
   </main>
 }
