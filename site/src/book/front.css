@@ -1,3 +1,4 @@
+.front { min-height: calc(100dvh - 3rem) }
 header { display: grid; justify-items: center; gap: 1rem; padding: 2.5rem 1rem; background: var(--ink); color: var(--linen); text-align: center }
 header .eyebrow { color: #ffd977 }
 h1 { margin: 0; font-size: clamp(2.2rem, 6vw, 3.8rem); font-style: italic; font-weight: 400; line-height: 1.05; outline: none }
@@ -16,6 +17,7 @@ ul {
   border-radius: 0.6rem 0.6rem 0 0;
   background: #efdfc0;
   box-shadow: inset 0 1.2rem 1.2rem -0.8rem #4a2a1466;
+  list-style: none;
   overflow: clip;
   isolation: isolate;
 }

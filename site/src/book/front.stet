@@ -16,9 +16,7 @@ pub view Front() {
     <header>
       <p class="eyebrow">"Kept under the counter"</p>
       <h1 tabindex="-1" autofocus>"The stall's book"</h1>
-      <p>
-        "Every potter remembers a different vase. Each of these is the average of all their families' last copies."
-      </p>
+      <p>"The vase that each potter remembers: the average of all their families' last copies."</p>
     </header>
     <section>
       if ledger.potters.is_empty() {

@@ -22,6 +22,7 @@ pub view NameDialog(
     <form on.submit={on.answer(@typed)}>
       <h2 id="naming-title">{title}</h2>
       <p>{detail}</p>
+      if refusal is some(why) { <p class="refusal" role="alert">{why.reason}</p> }
       <label for="potter-name">"Potter's name"</label>
       <div class="line">
         <combobox.Combobox
@@ -43,7 +44,6 @@ pub view NameDialog(
         "Up to 20 characters."
         if not ledger.potters.is_empty() { " Type a new name, or pick an earlier one." }
       </small>
-      if refusal is some(why) { <p class="refusal" role="alert">{why.reason}</p> }
       <button type="button" class="cancel" on.click={on.close()}>"Cancel"</button>
     </form>
   </dialog.Dialog>
