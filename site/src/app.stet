@@ -13,7 +13,17 @@ import ./market/wheel
 import ./noon/noon { Noon }
 
 // Only code that checks for another tab's work may save a morning.
-claim never uses Storage.set except [game.replace_morning, draft.keep, last_look.keep, ledger.sign]
+claim never uses Storage.set except [
+  game.replace_morning,
+  draft.keep,
+  last_look.keep,
+  ledger.sign,
+  ledger.move,
+  ledger.remove,
+]
+
+// A morning leaves the book only when the player has confirmed it.
+claim before ledger.remove(_) { dialog.confirm returned true }
 
 type Shortcut = undo | redo
 

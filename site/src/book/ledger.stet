@@ -51,6 +51,17 @@ pub fn sign(morning: Morning, typed: Str) {
   keep(@book.signed(morning, read_name(typed), Clock.now()))
 }
 
+// A morning that another tab has removed stays removed.
+pub fn move(id: Str, typed: Str) {
+  read_again()
+  keep(@book.moved(id, read_name(typed)) else return)
+}
+
+pub fn remove(id: Str) {
+  if not Storage.set(:local, prefix + id, none) { fail Refusal.unsaved }
+  read_again()
+}
+
 fn keep(entry: Entry) {
   if not Storage.set(:local, prefix + entry.id, json.encode(entry)) { fail Refusal.unsaved }
   read_again()

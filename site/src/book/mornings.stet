@@ -7,6 +7,7 @@ import ../rules/book { Entry, Potter }
 import ../rules/morning { Morning }
 import ../rules/queue { Length }
 import ./bookmark
+import ./corrections { Move, Remove }
 import ./front { glaze_of }
 
 const colors: List<Literal> = ["#ffd977", "#7fcfd0", "#f2957f", "#c9abe0", "#aad58c"]
@@ -46,6 +47,8 @@ view Card(entry: Entry, number: Int, glaze: Glaze) {
         >
           "Open its noon"
         </button>
+        <Move entry={entry} number={number}/>
+        <Remove entry={entry} number={number}/>
       </div>
     </div>
   </li>

@@ -58,3 +58,14 @@ pub fn open_kiln(mornings: [Morning]) -> BrowserTab {
 
 pub fn cards_in(tab: BrowserTab) -> List<Text> { tab.texts(css(".habit h3, .habit p")) }
 pub fn open_noon(tab: BrowserTab, number: Int) { tab.click("Open its noon: morning {number}") }
+
+pub fn move_morning(tab: BrowserTab, number: Int, name: Str) {
+  tab.click("Move morning {number}")
+  tab.type(name_field, name)
+  tab.press("enter")
+}
+
+pub fn remove_morning(tab: BrowserTab, number: Int) {
+  tab.click("Remove morning {number}")
+  tab.click("Remove it")
+}

@@ -77,6 +77,18 @@ pub fn Book.signed(self, morning: Morning, name: Name, now: Moment) -> Entry {
   Entry { id, name: @spelling_of(name), signed_at: now, morning }
 }
 
+// The entry to save, for a morning that's moving to another name. Nothing else about it changes.
+pub fn Book.moved(self, id: Str, name: Name) -> Entry? {
+  claim (result is none) == @entries.all(entry => entry.id != id)
+  claim if result is some(moved) {
+    moved.id == id and moved.name == @spelling_of(name) and any entry in @entries {
+      entry.id == id and entry.morning == moved.morning and entry.signed_at == moved.signed_at
+    }
+  }
+
+  Entry { ..try @entry(id), name: @spelling_of(name) }
+}
+
 // A potter's entries are newest first.
 pub data Potter { key name: Name, entries: List<Entry> }
 
