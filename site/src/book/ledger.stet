@@ -17,8 +17,11 @@ var reading = read_saved()
 live other_tabs = storage.watch(prefix, on.outside_change: read_again())
 
 pub live book = @reading.book
-pub live is_empty = @book.entries.is_empty()
+pub live damaged = @reading.damaged
 pub live potters = alphabetical(@book.potters())
+
+// A book whose mornings are all damaged still opens, to say so.
+pub live is_empty = @book.entries.is_empty() and @damaged == 0
 
 fn alphabetical(take listed: List<Potter>) -> List<Potter> {
   locale.sort_by(edit listed, potter => potter.name)

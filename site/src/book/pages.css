@@ -3,3 +3,4 @@ nav button { flex: none; display: flex; align-items: center; gap: 0.35rem; width
 nav button:first-child { margin-inline-end: auto }
 nav button:focus-visible { outline-color: #ffd977 }
 bdi { text-transform: none; overflow-wrap: anywhere }
+.damage { margin: 0; padding: 0.6rem 1rem; background: #ffd977; font-size: 0.9rem; text-align: center }

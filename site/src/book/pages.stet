@@ -5,6 +5,7 @@ import ../game
 import ../noon/noon { Report }
 import ./bookmark
 import ./front { Front }
+import ./ledger
 import ./potter_page { PotterPage }
 
 pub view Pages() {
@@ -19,6 +20,11 @@ pub view Pages() {
       <button class="plain" on.click={bookmark.open_front()}>"All potters"</button>
     }
   </nav>
+  if ledger.damaged > 0 {
+    <p class="damage" role="status">
+      "{ledger.damaged.with_noun("damaged morning has", "damaged mornings have")} been left out of the book."
+    </p>
+  }
   if bookmark.entry is some(entry) {
     <Report key={entry.id} morning={entry.morning} entry={entry}>
       view caption() {

@@ -22,7 +22,10 @@ pub fn open_with(entries: [Entry], today: Morning?) -> BrowserTab {
 pub fn saved_entries(tab: BrowserTab) -> List<Entry> {
   tab.stored_keys(:local)
     .filter(key => key.starts_with("book/"))
-    .filter_map(key => json.try_decode<Entry>(try tab.stored(:local, key)))
+    .filter_map(key => {
+      entry = try json.try_decode<Entry>(try tab.stored(:local, key))
+      if key_of(entry) == key { some(entry) } else { none }
+    })
     .sorted_by(entry => entry.morning.seed)
 }
 
