@@ -5,6 +5,7 @@ import ../noon/words
 import ../rules/book { Potter }
 import ./bookmark
 import ./ledger
+import ./staggered { Staggered }
 
 const glazes: List<Glaze> = [:cobalt, :oxblood, :lagoon, :heather, :moss]
 
@@ -23,20 +24,20 @@ pub view Front() {
         <p class="bare">"The book has no mornings. Sign it at noon to add one."</p>
       } else {
         <ul>
-          for potter in ledger.potters { <Place potter={potter}/> }
+          for i, potter in ledger.potters { <Exhibit potter={potter} place={i}/> }
         </ul>
       }
     </section>
   </main>
 }
 
-view Place(potter: Potter) {
+view Exhibit(potter: Potter, place: Int) {
   live vase = potter.vase()
 
   <li>
     <button class="plain potter" on.click={bookmark.open_potter(potter.name)}>
       <svg viewBox="-170 -415 340 415" aria-hidden="true">
-        <Pot vase={@vase} glaze={glaze_of(potter)}/>
+        <Staggered place={place}><Pot vase={@vase} glaze={glaze_of(potter)}/></Staggered>
       </svg>
       <span class="tag">
         <bdi>{potter.name}</bdi>

@@ -6,6 +6,7 @@ import ../rules/habits { Drift, drift_of, way_of }
 import ../rules/lasting { Finding, Verdict }
 import ../rules/measures { Measure }
 import ../rules/morning { Family }
+import ./staggered { Staggered }
 
 pub view LastingHabits(potter: Potter) {
   live found = potter.findings()
@@ -23,11 +24,13 @@ pub view LastingHabits(potter: Potter) {
         // A long list scrolls, so the keys have to reach it.
         <ul class="by-morning" tabindex="0" aria-label="{measure.label}, morning by morning">
           for i, entry in potter.entries {
-            <Row
-              number={potter.entries.size - i}
-              families={entry.morning.families()}
-              measure={measure}
-            />
+            <Staggered place={i}>
+              <Row
+                number={potter.entries.size - i}
+                families={entry.morning.families()}
+                measure={measure}
+              />
+            </Staggered>
           }
         </ul>
       </article>

@@ -11,13 +11,13 @@ import ../rules/refusal { Refusal }
 
 const prefix = "book/"
 
-data Reading { book: Book, damaged: Int }
+data Saved { id: Text, text: Text }
 
-var reading = read_saved()
+var saved = read_saved()
 live other_tabs = storage.watch(prefix, on.outside_change: read_again())
 
-pub live book = @reading.book
-pub live damaged = @reading.damaged
+pub live book = book_from(@saved)
+pub live damaged = @saved.size - @book.entries.size
 pub live potters = alphabetical(@book.potters())
 
 // A book whose mornings are all damaged still opens, to say so.
@@ -28,13 +28,17 @@ fn alphabetical(take listed: List<Potter>) -> List<Potter> {
   listed
 }
 
-fn read_saved() -> Reading {
-  var found = Reading { book: Book(), damaged: 0 }
-  for key in Storage.keys(:local) {
-    id = key.strip_prefix(prefix) else continue
-    match json.try_decode<Entry>(Storage.get(:local, key) else continue) {
-      some(entry) if entry.id == id => found.book.include(entry)
-      else => found.damaged += 1
+fn read_saved() -> List<Saved> {
+  Storage.keys(:local).filter_map(key => {
+    Saved { id: try key.strip_prefix(prefix), text: try Storage.get(:local, key) }
+  })
+}
+
+fn book_from(texts: [Saved]) -> Book {
+  var found = Book()
+  for one in texts {
+    if json.try_decode<Entry>(one.text) is some(entry) and entry.id == one.id {
+      found.include(entry)
     }
   }
 
@@ -42,7 +46,10 @@ fn read_saved() -> Reading {
 }
 
 // A tab that has been asleep may not have heard of a change, so whatever it does begins with this.
-pub fn read_again() { @reading = read_saved() }
+pub fn read_again() {
+  latest = read_saved()
+  if latest != @saved { @saved = latest }
+}
 
 pub fn is_signed(morning: Morning) -> Bool {
   read_again()

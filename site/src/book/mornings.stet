@@ -9,6 +9,7 @@ import ../rules/queue { Length }
 import ./bookmark
 import ./corrections { Move, Remove }
 import ./front { glaze_of }
+import ./staggered { Staggered }
 
 const colors: List<Literal> = ["#ffd977", "#7fcfd0", "#f2957f", "#c9abe0", "#aad58c"]
 
@@ -18,12 +19,13 @@ pub fn color_of(number: Int) -> Literal { colors[(number - 1) % colors.size] }
 pub view Mornings(potter: Potter) {
   <ul class="mornings" tabindex="-1">
     for i, entry in potter.entries {
-      <Card entry={entry} number={potter.entries.size - i} glaze={glaze_of(potter)}/>
+      // allow(old-index): A card only draws by its index, and makes its changes by the entry's id.
+      <Card entry={entry} place={i} number={potter.entries.size - i} glaze={glaze_of(potter)}/>
     }
   </ul>
 }
 
-view Card(entry: Entry, number: Int, glaze: Glaze) {
+view Card(entry: Entry, place: Int, number: Int, glaze: Glaze) {
   live vase = entry.vase()
 
   <li>
@@ -32,7 +34,7 @@ view Card(entry: Entry, number: Int, glaze: Glaze) {
       role="img"
       aria-label="Its average vase, {words.centimeters(@vase.height)} tall"
     >
-      <Pot vase={@vase} glaze={glaze}/>
+      <Staggered place={place}><Pot vase={@vase} glaze={glaze}/></Staggered>
       <path class="line" d={outline(@vase)} stroke={color_of(number)}/>
     </svg>
     <div class="about">
