@@ -57,6 +57,9 @@ pub fn is_signed(morning: Morning) -> Bool {
 }
 
 pub fn sign(morning: Morning, typed: Str) {
+  // What's saved is this very morning.
+  claim before keep(entry) { entry.morning == morning }
+
   read_again()
   keep(@book.signed(morning, read_name(typed), Clock.now()))
 }

@@ -1,8 +1,10 @@
 // The stall's book: finished mornings, and the potters who signed them.
 import fnv
 import json { Json }
+import ./habits { Way }
 import ./ideal { ideal_of }
-import ./lasting { Finding, findings_of }
+import ./lasting { Finding, findings_of, going, is_due }
+import ./measures { Measure }
 import ./morning { Family, Morning }
 import ./names { Name, is_same_potter }
 import ./refusal { Refusal }
@@ -47,9 +49,8 @@ pub fn Book.include(edit self, entry: Entry) {
 
 // A potter who's in the book keeps the spelling that they have there.
 fn Book.spelling_of(self, name: Name) -> Name {
-  claim is_same_potter(result, name)
   claim if @entries.any(entry => is_same_potter(entry.name, name)) {
-    @entries.any(entry => entry.name == result)
+    @entries.any(entry => is_same_potter(entry.name, name) and entry.name == result)
   } else {
     result == name
   }
@@ -127,4 +128,45 @@ pub fn Potter.vase(self) -> Vase { ideal_of(@families()) else panic("a potter ha
 
 pub fn Entry.vase(self) -> Vase {
   ideal_of(@morning.families()) else panic("a finished morning has families")
+}
+
+spec fn families_in(entries: [Entry]) -> List<Family> {
+  entries.flat_map(entry => entry.morning.families())
+}
+
+// A potter's verdicts follow from the mornings under their name, and nobody else's affect them.
+pub proof fn judged_on_own_mornings(book: Book, name: Str, potter: Potter, finding: Finding) {
+  require book.potter(name) == potter and potter.findings().has(finding)
+
+  claim is_due(
+    finding.verdict,
+    finding.drift.measure,
+    families_in(book.entries.filter(entry => is_same_potter(entry.name, name))),
+  )
+
+  theirs = book.entries.filter(entry => is_same_potter(entry.name, name))
+  prove is_permutation(potter.entries, theirs)
+  prove is_due(finding.verdict, finding.drift.measure, families_in(potter.entries))
+  order_keeps_counts(potter.entries, theirs, finding.drift.measure, :up)
+  order_keeps_counts(potter.entries, theirs, finding.drift.measure, :down)
+}
+
+proof fn order_keeps_counts(one: [Entry], other: [Entry], measure: Measure, way: Way) {
+  require is_permutation(one, other)
+
+  claim families_in(one).size == families_in(other).size
+  claim going(families_in(one), measure, way) == going(families_in(other), measure, way)
+
+  counts_add_up(one, measure, way)
+  counts_add_up(other, measure, way)
+  permutation_sum(one, other, entry => entry.morning.families().size)
+  permutation_sum(one, other, entry => going(entry.morning.families(), measure, way))
+}
+
+proof fn counts_add_up(entries: [Entry], measure: Measure, way: Way) {
+  claim families_in(entries).size == entries.sum(entry => entry.morning.families().size)
+  claim going(families_in(entries), measure, way)
+    == entries.sum(entry => going(entry.morning.families(), measure, way))
+
+  if entries.size > 0 { counts_add_up(entries[..entries.size - 1], measure, way) }
 }

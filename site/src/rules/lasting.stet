@@ -10,11 +10,11 @@ pub type Verdict = lasting(Way) | too_soon | no_habit
 
 pub data Finding { drift: Drift, verdict: Verdict }
 
-spec fn going(families: [Family], measure: Measure, way: Way) -> Int {
+pub spec fn going(families: [Family], measure: Measure, way: Way) -> Int {
   families.count(family => runs(family, measure, way))
 }
 
-spec fn is_due(verdict: Verdict, measure: Measure, families: [Family]) -> Bool {
+pub spec fn is_due(verdict: Verdict, measure: Measure, families: [Family]) -> Bool {
   (ups, downs) = (going(families, measure, :up), going(families, measure, :down))
   (verdict == :lasting(:up)) == (2 * ups > families.size and ups >= 6 + 2 * downs)
     and (verdict == :lasting(:down)) == (2 * downs > families.size and downs >= 6 + 2 * ups)
