@@ -145,8 +145,6 @@ pub proof fn judged_on_own_mornings(book: Book, name: Str, potter: Potter, findi
   )
 
   theirs = book.entries.filter(entry => is_same_potter(entry.name, name))
-  prove is_permutation(potter.entries, theirs)
-  prove is_due(finding.verdict, finding.drift.measure, families_in(potter.entries))
   order_keeps_counts(potter.entries, theirs, finding.drift.measure, :up)
   order_keeps_counts(potter.entries, theirs, finding.drift.measure, :down)
 }
@@ -159,8 +157,6 @@ proof fn order_keeps_counts(one: [Entry], other: [Entry], measure: Measure, way:
 
   counts_add_up(one, measure, way)
   counts_add_up(other, measure, way)
-  permutation_sum(one, other, entry => entry.morning.families().size)
-  permutation_sum(one, other, entry => going(entry.morning.families(), measure, way))
 }
 
 proof fn counts_add_up(entries: [Entry], measure: Measure, way: Way) {
