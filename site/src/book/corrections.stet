@@ -70,6 +70,4 @@ pub view Remove(entry: Entry, number: Int) {
   if @refusal is some(why) { <small class="danger" role="alert">{why.reason}</small> }
 }
 
-fn signing_of(entry: Entry) -> Text {
-  "It was signed on {locale.moment_date(entry.signed_at)}, and is under {entry.name}."
-}
+fn signing_of(entry: Entry) -> Text { "It was signed on {locale.moment_date(entry.signed_at)}." }

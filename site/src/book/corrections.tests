@@ -119,3 +119,24 @@ test "a question about a morning goes when another tab removes it, or opens the 
 
   expect tab.count(css("dialog")) == 0
 }
+
+test "a name of twenty wide letters is taken, and every page and question fits a phone" {
+  set_time_limit(120s)
+  tab = open_with([], short_morning(1, taller))
+  tab.resize(390, 800)
+  sign_as(tab, "W".repeat(20))
+  expect signer(tab) == "W".repeat(20)
+  for button in ["Open the book", css(".potter")] { tab.click(button) }
+  expect tab.bounding_box("Remove morning 1").y == tab.bounding_box(css(".open")).y
+  for button in [
+    "Move morning 1", "Cancel", "Remove morning 1", "Cancel", css(".open"), "Back to noon",
+  ] {
+    tab.click(button)
+    expect not tab.overflows_horizontally(css("html, dialog, h1, .signature, .mornings li"))
+  }
+}
+
+test "random clicks, keys and reloads in the book break nothing" {
+  set_time_limit(180s)
+  open_kiln([short_morning(1, taller), full_morning(2, taller)]).run_random_steps(40)
+}

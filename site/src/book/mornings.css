@@ -7,4 +7,5 @@ svg { width: 100%; height: 100%; background: radial-gradient(ellipse at 50% 55%,
 h3 { margin: 0 0 0.2rem; font-size: 1.3rem; font-style: italic; font-weight: 400 }
 p { margin: 0; color: var(--faded-ink); font-size: 0.875rem }
 .choices { display: flex; flex-wrap: wrap; gap: 0.1rem; margin-top: 0.7rem }
+.choices > :global(button) { padding-inline: 0.5rem; font-size: 0.85rem }
 .open { background: var(--ink); color: var(--paper) }
