@@ -65,21 +65,25 @@ signing says why and the morning stays unsigned. A damaged morning is left out, 
   mornings, and 792 of 1,000 full ones.
 - **Chance alone still names a lasting habit now and then.** Of 1,000 such players, 39 had one after
   three short mornings and 21 after ten. With full mornings, 79 had one after three and 9 after ten.
-- **Saves may not outlast a killed browser,** which can lose its last minute of copies, clay and
-  looks.
+- **Saves may not outlast a killed browser,** which can lose its last minute of copies, clay,
+  looks and changes to the book.
+- **Tabs have no lock on the book.** If two change the same morning within a few milliseconds, the
+  later save wins. That can't put a morning in twice, or touch another one.
 
 ## Its rules
 
-The proofs are about the functions in rules/, and about calls that return. That the page passes them
-the right values, draws and words their answers truly, and doesn't panic is only tested.
+The proofs are about calls that return, and all but two are about the functions in rules/. Those two,
+on signing and removing, rest on Stet's experimental model of a page. That the page otherwise passes
+the rules the right values, draws and words their answers truly, and doesn't panic is only tested.
 
 **Every returning vase is exactly your previous copy.**
 
 - *Proved:* Handing over a copy records it unchanged, and none of a morning's methods changes its
   queue or an earlier copy. A customer's vase is the latest copy in its lineage, or the antique if
   there's none.
-- *Checked by the compiler:* Only three functions save anything: one the morning, one the clay, and
-  one that a look was given. The end of a look can save only by the last of those.
+- *Checked by the compiler:* Apart from signing, moving and removing in the book, only three
+  functions save anything: one the morning, one the clay, and one that a look was given. The end of
+  a look can save only by the last of those.
 - *Only tested:* The clay on the wheel is what gets recorded, whether it was shaped by mouse, touch
   or keys, smoothed, undone or redone. It survives a reload, and is drawn faithfully and at the same
   scale. A tab that has fallen behind leaves the saved morning alone, whether it opens the stall,
@@ -117,6 +121,25 @@ the right values, draws and words their answers truly, and doesn't panic is only
   the bumps, working out each measure's figure, and each threshold's edge are tested. So is the
   wording of all fourteen habits, on the cards, the shelves and the postcard.
 
+**A signed morning is in the book exactly once, as it was made, until you remove it.**
+
+- *Proved:* The book that's read never has a morning twice. Its rules accept a signature exactly
+  when it has fewer than 100 mornings and none with that morning's id, and what's then handed over
+  to be saved is that very morning. A move changes only the name. Both take the spelling of a potter
+  who's already there. The function that removes a morning is called only after a confirmation.
+- *Only tested:* Saving and reading back, and what reloads, tabs that have fallen behind, full
+  storage and damage do. Two tabs' clashing changes are compared with a plain list. That no tab
+  shows the book during a morning is only tested too.
+
+**A lasting habit runs the same way in most of that potter's families, and nobody else's count.**
+
+- *Proved:* A potter has each of the mornings under their name once, and no other. Each measure has
+  one verdict over those mornings' families: lasting exactly when both conditions hold, no habit
+  exactly when neither way has a majority, and otherwise too soon to say.
+- *Only tested:* Which names are allowed, and which are one potter, which the proof takes as given.
+  So are the list of potters, their order and their mornings', the families that go into a potter's
+  vase, and the Lasting marks.
+
 **A morning has at least two families to compare.** That's checked at run time, as a morning is
 dealt or read. That any two antiques start some way apart, which the comparison needs, is tested for
 every pair.
@@ -143,6 +166,13 @@ the gap, the order of the habits and the rest of the shaping are only tested.
   that tab. If two are shaping at once, the clay that was touched last is the one that's kept.
 - A saved morning that's damaged, badly spaced or has fewer than two families leads to the first
   screen. The game never saves one like that.
+- A character in a name is what you'd see as one, so an accented letter or an emoji counts once.
+- A potter's mornings are numbered from the first that was signed, and dated in the reader's time
+  zone. Moving one to its own potter in another case changes nothing.
+- A morning counts as damaged if its vases no longer match their checksum, even if it can be read.
+  It stays in storage, keeps its notice, and isn't one of the 100. A book that has only damaged
+  mornings still opens, to say so.
+- The book has no address, so a reload shuts it. A tab that left it for the stall doesn't go back.
 - It's a toy and not an experiment. Two families of three can agree by chance, and every copy starts
   from the same cylinder, so a hurried player will drift toward that.
 
@@ -150,8 +180,10 @@ the gap, the order of the habits and the rest of the shaping are only tested.
 
 In site/src, rules/ has the rules and their claims, with no state or views. game.stet has the saved
 morning and times the look, and draft.stet and last_look.stet save the visit that's under way.
-market/ has the stall and the wheel, noon/ the last screen, and drawing/ the pictures.
+market/ has the stall and the wheel, noon/ the last screen, and drawing/ the pictures. book/ has the
+book's pages, along with ledger.stet, which saves it, and bookmark.stet, which says where it's open.
 
-It uses Stet's look, icons, dialog, tabs, shortcuts and extra/undo. It leaves out extra/data_table,
-since the shelves and bars are pictures with nothing to sort or filter, and extra/gestures, which
-pans and zooms where the wheel needs one pointer's whole path.
+It uses Stet's look, icons, dialog, tabs, combobox, shortcuts and extra/undo. It leaves out
+extra/data_table, since the shelves, bars and mornings are pictures with nothing to sort or filter,
+and extra/gestures, which pans and zooms where the wheel needs one pointer's whole path. The book
+doesn't use storage.records, which shows a change before it's known to be saved.
