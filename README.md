@@ -26,12 +26,19 @@ You get one look at each vase. Once it has run out, a reload or another tab open
 the clay as you left it, but not the steps to undo. Untouched clay can't be handed over. The morning
 is saved in your browser after each customer, and the clay after each step.
 
+If you glanced away, press **I missed it** at the wheel, while the clay is untouched or all undone.
+The customer leaves without a copy and another steps up, while the clock and the count stay as they
+are. They come back later that morning, never as the very next customer, and give you a whole new
+look at the same vase. You can do that once a morning. If the stall can't fit them in, as with the
+last customer, they say so, and nothing changes.
+
 ## What happens at noon
 
 You learn that many of the vases were your own copies, come back as originals. Shelves show each
 family's descent by seven measures, cards name your habits, and the families' outlines are laid
 over each other to show whether they drew together. The average of their last copies is the vase
-that you remember, which you can save as a postcard.
+that you remember, which you can save as a postcard. Noon has the morning in the order that it was
+served, with each vase in the glaze that you saw. A missed look isn't shown or counted.
 
 ## The stall's book
 
@@ -157,7 +164,10 @@ the gap, the order of the habits and the rest of the shaping are only tested.
   four times. The other vases come just once, and don't count as lineages.
 - The first screen's counter has nine bowls, cups and lidded jars, which no customer brings.
 - "Exactly" is about shape. A copy leaves as wet clay and returns glazed. The glaze and the customer
-  go by the turn, so neither says anything about a lineage.
+  go by the order in which the customers first came, so neither says anything about a lineage.
+- A customer who's sent away comes back after at least two others, or after one if nothing else
+  fits. Nobody brings that lineage meanwhile, so their vase is still its latest. The other vases
+  keep their order as far as the spacing allows.
 - A drift runs from a family's original to its last copy. A change below the threshold that the
   shelves state is steady, and a steady family counts against a habit.
 - The families drew together, or moved apart, if the average gap between them changed by a tenth.
