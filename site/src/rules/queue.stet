@@ -54,3 +54,33 @@ fn shuffled_rounds(length: Length, edit rng: Rng) -> List<Antique> {
 
   lineages
 }
+
+// Puts off the visit at `turn`, or returns none if there's no way to. Two others come first, as
+// between any of a lineage's visits, unless there's only room for one.
+pub fn postponed(lineages: Queue, turn: Size) -> Queue? {
+  require turn < lineages.size
+
+  served = lineages[..turn]
+  waiting = lineages[turn..]
+  if completed(served, waiting, lineages[turn], turn + 2) is some(order) { return order }
+  completed(served, waiting, lineages[turn], turn + 1)
+}
+
+// Adds those who are waiting, as near to their own order as the spacing allows, and with `away` at
+// no turn before `until`. It tries every order before it gives up.
+fn completed(placed: [Antique], waiting: [Antique], away: Antique, until: Int) -> Queue? {
+  require is_well_spaced(placed)
+
+  if waiting.is_empty() { return placed.list() }
+
+  recent = placed[max(placed.size - soonest_return + 1, 0)..]
+  for i, next in waiting {
+    was_tried = waiting[..i].has(next)
+    if was_tried or recent.has(next) or (next == away and placed.size < until) { continue }
+
+    others = waiting[..i] + waiting[i + 1..]
+    if completed(placed + [next], others, away, until) is some(order) { return order }
+  }
+
+  none
+}
