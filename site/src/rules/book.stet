@@ -22,6 +22,9 @@ pub fn id_of(morning: Morning) -> Text {
     for radius in made.radii { bytes.put_le16(u16(radius)) }
   }
 
+  // This decides the glazes and the customers. A morning without one has the id that it always had.
+  if morning.miss is some(miss) { bytes.extend("{miss.left_at}-{miss.back_at}") }
+
   "{morning.seed}-{fnv.hash_32(bytes)}"
 }
 

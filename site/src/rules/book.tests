@@ -72,3 +72,18 @@ test "an entry for an unfinished morning isn't read" {
 test "a morning has the id that it was saved under" {
   expect id_of(short_morning(7, taller)) == "7-2610846821"
 }
+
+test "a morning in which nobody was sent away has the id that older pages gave it" {
+  expect id_of(short_morning(1, taller)) == "1-2610846821"
+}
+
+test "a morning is damaged if it no longer says who was sent away" {
+  var morning = Morning(1, short_morning(1, steady).lineages)
+  expect morning.send_away()
+  for turn in 0..12 { _ = morning.hand_over(turn, morning.shown_at(turn)) }
+  entry = entry_of("Kiln", 1, morning)
+  whole = json.encode(entry)
+  expect json.try_decode<Entry>(whole) == entry
+  expect json.try_decode<Entry>(whole.replace(`"left_at":0`, `"left_at":1`)) is none
+  expect json.try_decode<Entry>(whole.replace(`"miss"`, `"mass"`)) is none
+}

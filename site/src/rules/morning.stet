@@ -1,8 +1,13 @@
 // A morning at the stall: whose turn it is, what they show, and the copies made so far.
 import json { Json }
 import ./antiques { Antique }
-import ./queue { Length, Queue, has_families_to_compare, visits }
+import ./queue { Length, Queue, has_families_to_compare, postponed, visits }
 import ./vase { Vase }
+
+// A customer who was sent away at one turn, to be served at a later one.
+pub data Miss { left_at: Size, back_at: Size } where left_at < back_at
+
+pub Miss is Json
 
 // Turn 0 is the first customer's. A returning vase isn't stored again, but is looked up among the
 // copies, so there's no second version that could differ.
@@ -10,15 +15,28 @@ pub type Morning {
   pub readonly seed: u32,
   pub readonly lineages: Queue,
   pub readonly copies: List<Vase>,
+  pub readonly miss: Miss? = none,
 }
   claim @copies.size <= @lineages.size
   // The same lineage never appears twice in a row, nor with only one customer between.
   claim every turn in 1..@lineages.size { @lineages[turn] != @lineages[turn - 1] }
   claim every turn in 2..@lineages.size { @lineages[turn] != @lineages[turn - 2] }
   claim has_families_to_compare(@lineages)
-  // Nothing changes the queue, or a copy that has been handed over.
+  // Whoever was sent away is back before noon, and nobody brings their lineage meanwhile.
+  claim if @miss is some(miss) {
+    miss.left_at <= @copies.size
+      and miss.back_at < @lineages.size
+      and not @lineages[miss.left_at..miss.back_at].has(@lineages[miss.back_at])
+  }
+  // Nothing changes a turn that has been played, and no vase joins or leaves the queue.
   claim every method {
-    @lineages == old @lineages and @copies.starts_with(old @copies)
+    @copies.starts_with(old @copies)
+      and @lineages.starts_with(old @lineages[..@copies.size])
+      and is_permutation(@lineages, old @lineages)
+  }
+  // Only sending a customer away changes the queue's order, and that happens at most once.
+  claim every method {
+    (@lineages == old @lineages and @miss == old @miss) or (old @miss is none and @miss is not none)
   }
 
 pub Morning is Json
@@ -43,6 +61,13 @@ pub fn Morning.time_at(self, turn: Size) -> Text {
 
   minutes = 4 * 60 * turn / @customers()
   "{8 + minutes / 60}:{(minutes % 60).zero_pad(2)}"
+}
+
+// Who is served at a turn. The customers are numbered in the order that they first came.
+pub fn Morning.arrival_at(self, turn: Size) -> Size {
+  miss = @miss else return turn
+  if turn == miss.back_at { return miss.left_at }
+  if miss.left_at <= turn < miss.back_at { turn + 1 } else { turn }
 }
 
 // The vase that a customer shows.
@@ -74,6 +99,18 @@ pub fn Morning.hand_over(edit self, turn: Int, made: Vase) -> Bool {
 
   if turn != @turn() or @is_over() { return false }
   @copies.push(made)
+  true
+}
+
+// Asks the customer who's at the stall to come back later. Returns false if they can't.
+pub fn Morning.send_away(edit self) -> Bool {
+  if @miss is not none or @is_over() { return false }
+
+  turn = @turn()
+  order = postponed(@lineages, turn) else return false
+  wait = order[turn..].find(@lineages[turn]) else panic("a visit that's put off is still to come")
+  @lineages = order
+  @miss = Miss { left_at: turn, back_at: turn + wait }
   true
 }
 

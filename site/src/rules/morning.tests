@@ -77,3 +77,47 @@ test "a saved morning with more copies than customers isn't read" {
   expect is_read([:moon, :pear, :drum, :moon, :pear], 5)
   expect not is_read([:moon, :pear, :drum, :moon, :pear], 6)
 }
+
+test "whoever is sent away comes back with the same vase, and everyone is served once" (
+  length: Length,
+  seed: u32,
+  pick: u8,
+) {
+  missed = Int(pick) % (length.customers() - 1)
+  var morning = Morning.deal(length, seed)
+  for turn in 0..missed { expect morning.hand_over(turn, copy_for(turn)) }
+  vase = morning.shown_at(missed)
+  expect morning.send_away()
+  morning = json.decode<Morning>(json.encode(morning))
+  for turn in missed..length.customers() {
+    expect not morning.send_away()
+    expect (morning.shown_at(turn) == vase) == (morning.arrival_at(turn) == missed)
+    expect morning.hand_over(turn, copy_for(turn))
+  }
+
+  served = List.filled_by(length.customers(), turn => morning.arrival_at(turn))
+  expect morning.is_over() and served[missed] != missed
+  expect served.sorted() == List.filled_by(length.customers(), arrival => arrival)
+}
+
+test "a customer who can't be fitted in stays, and nobody is sent away after noon" {
+  var morning = Morning(0, [:moon, :pear, :drum, :moon, :pear])
+  for turn in 0..each(3, 4, 5) { _ = morning.hand_over(turn, copy_for(turn)) }
+  before = copy morning
+  expect not morning.send_away()
+  expect morning == before
+}
+
+fn is_read_with_miss(left_at: Int, back_at: Int) -> Bool {
+  begun = `{"seed":1,"lineages":["moon","pear","drum","moon","pear"],"copies":[],"miss":`
+  json.try_decode<Morning>("{begun}\{\"left_at\":{left_at},\"back_at\":{back_at}}}") is not none
+}
+
+test is_read_with_miss {
+  0, 1 => true
+  0, 2 => true
+  0, 0 => false
+  0, 3 => false
+  0, 5 => false
+  1, 2 => false
+}
