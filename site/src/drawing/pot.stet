@@ -19,10 +19,10 @@ pub table Glaze | body: Literal | trim: Literal | pattern: Pattern {
   sky           | "#8fb8d8"     | "#7a5238"     | :dipped
 }
 
-// A glaze goes by the turn alone, so that it says nothing about a vase's lineage.
-pub fn glaze_at(turn: Size) -> Glaze {
+// A glaze goes by the order of arrival alone, so that it says nothing about a vase's lineage.
+pub fn glaze_at(arrival: Size) -> Glaze {
   fired = Glaze.all.filter(glaze => glaze != :wet_clay)
-  fired[turn % fired.size]
+  fired[arrival % fired.size]
 }
 
 pub view Pot(vase: Vase, glaze: Glaze) {

@@ -1,5 +1,5 @@
-// The people who come to the stall. Who they are goes by the turn, and never by the vase, so
-// nothing about a customer gives a returning copy away.
+// The people who come to the stall. Who they are goes by the order that they first arrive in, and
+// never by the vase, so nothing about a customer gives a returning copy away.
 
 pub type Hair = bun | bob | curls | crop | beard
 pub type Hat = bare | beret | brim
@@ -31,8 +31,8 @@ pub table Customer | called: Str | hair: Hair | hat: Hat | story: Str {
   cyril            | "Cyril"     | :crop      | :brim    | "I'm told that it's a very important piece."
 }
 
-pub fn customer_at(seed: u32, turn: Size) -> Customer {
-  Customer.all[(Int(seed) + turn) % Customer.all.size]
+pub fn customer_at(seed: u32, arrival: Size) -> Customer {
+  Customer.all[(Int(seed) + arrival) % Customer.all.size]
 }
 
 const requests: List<Text> = [
@@ -50,6 +50,8 @@ const thanks: List<Text> = [
   "Splendid. Keep the change.",
   "You have an eye, you know.",
 ]
+
+pub const back_again = "I'm back, as promised! Have another look, and make me one just like it."
 
 pub fn Customer.request(self) -> Text { "{@story} {requests[Int(self) % requests.size]}" }
 pub fn Customer.farewell(self) -> Text { thanks[Int(self) % thanks.size] }

@@ -4,7 +4,7 @@ import ../drawing/pot { Pot, glaze_at }
 import ../drawing/scenery { Scenery }
 import ../game
 import ../rules/morning { Morning }
-import ./customers { customer_at }
+import ./customers { back_again, customer_at }
 import ./potter
 import ./stand { Stand }
 import ./tools { Tools }
@@ -12,6 +12,13 @@ import ./visitor { Visitor }
 import ./wheel { Wheel, WheelHead, frame }
 
 pub view Stall(morning: Morning) {
+  live customer = customer_at(morning.seed, morning.arrival_at(game.turn))
+  live speech: Text = match game.phase {
+    :thanking => @customer.farewell()
+    _ if morning.miss?.back_at == game.turn => back_again
+    else => @customer.request()
+  }
+
   <main class="stall">
     <header>
       <h1>"The Vase You Remember"</h1>
@@ -22,7 +29,7 @@ pub view Stall(morning: Morning) {
       <button class="plain" on.click={game.ask_to_start_over()}>"Start over"</button>
     </header>
     <Scenery progress={F64(game.turn) / F64(morning.customers())}/>
-    <Visitor customer={customer_at(morning.seed, game.turn)} is_served={game.phase == :thanking}/>
+    <Visitor customer={@customer} speech={@speech} is_served={game.phase == :thanking}/>
     <div class="stage"><div><Stage morning={morning}/></div></div>
     <div class="counter"></div>
     <section class="panel" aria-label="What to do"><Panel/></section>
@@ -33,7 +40,7 @@ view Stage(morning: Morning) {
   match game.phase {
     :asking | :paused(_) | :showing(_) => {
       vase = if game.phase is :showing(_) { some(morning.shown_at(game.turn)) } else { none }
-      <Stand vase={vase} glaze={glaze_at(game.turn)}/>
+      <Stand vase={vase} glaze={glaze_at(morning.arrival_at(game.turn))}/>
     }
     :shaping => <Wheel/>
     :thanking => <svg class="finished" viewBox={frame} role="img" aria-label="Your copy">

@@ -2,13 +2,11 @@
 import ../drawing/portrait { Portrait }
 import ./customers { Customer }
 
-pub view Visitor(customer: Customer, is_served: Bool) {
+pub view Visitor(customer: Customer, speech: Str, is_served: Bool) {
   <div class="visitor" aria-live="polite">
     <blockquote key="speech-{customer.name}">
       <p class="eyebrow">{customer.called}</p>
-      <p class="speech">
-        {if is_served { customer.farewell() } else { customer.request() }}
-      </p>
+      <p class="speech">{speech}</p>
     </blockquote>
     <div class="figure" key={customer.name}>
       <Portrait customer={customer} is_pleased={is_served}/>

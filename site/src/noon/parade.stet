@@ -16,7 +16,7 @@ pub view Parade(morning: Morning) {
     >
       for turn in 0..morning.customers() {
         <g id="parade-{turn}" transform="translate({turn * spacing} 0)">
-          <Pot vase={morning.shown_at(turn)} glaze={glaze_at(turn)}/>
+          <Pot vase={morning.shown_at(turn)} glaze={glaze_at(morning.arrival_at(turn))}/>
         </g>
       }
       for number, family in morning.families() {

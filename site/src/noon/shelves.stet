@@ -43,17 +43,23 @@ view Shelf(morning: Morning, family: Family, measure: Measure) {
       }
     </header>
     <ol>
-      <Exhibit vase={family.original()} parent={none} glaze={glaze_of(family, 0)} measure={measure}>
+      <Exhibit
+        vase={family.original()}
+        parent={none}
+        glaze={glaze_of(morning, family, 0)}
+        measure={measure}
+      >
         "Original"
       </Exhibit>
       for generation, link in family.links {
+        customer = customer_at(morning.seed, morning.arrival_at(link.turn))
         <Exhibit
           vase={link.made}
           parent={link.shown}
-          glaze={glaze_of(family, generation + 1)}
+          glaze={glaze_of(morning, family, generation + 1)}
           measure={measure}
         >
-          "{morning.time_at(link.turn)} for {customer_at(morning.seed, link.turn).called}"
+          "{morning.time_at(link.turn)} for {customer.called}"
         </Exhibit>
       }
     </ol>
@@ -61,8 +67,8 @@ view Shelf(morning: Morning, family: Family, measure: Measure) {
 }
 
 // A vase wears the glaze that it was shown in. The last copy never came back, so it's still clay.
-fn glaze_of(family: Family, generation: Size) -> Glaze {
-  family.links.get(generation).map(link => glaze_at(link.turn)) else :wet_clay
+fn glaze_of(morning: Morning, family: Family, generation: Size) -> Glaze {
+  family.links.get(generation).map(link => glaze_at(morning.arrival_at(link.turn))) else :wet_clay
 }
 
 view Exhibit(vase: Vase, parent: Vase?, glaze: Glaze, measure: Measure, children: view()) {
