@@ -5,8 +5,8 @@ import storage
 import ./rules/morning { Morning }
 import ./rules/vase { Vase }
 
-data Draft { seed: u32, turn: Int, clay: Vase }
-Draft is Json
+data Draft { seed: u32, visit: Int, clay: Vase }
+Draft is Json { visit as "turn" }
 
 data Saved { draft: Draft? = none }
 Saved is Json
@@ -15,13 +15,13 @@ Saved is Json
 live saved = storage.slot("draft", Saved {}, shows_notice: false)
 
 pub fn keep(morning: Morning, clay: Vase) {
-  @saved.set(Saved { draft: Draft { seed: morning.seed, turn: morning.turn(), clay } })
+  @saved.set(Saved { draft: Draft { seed: morning.seed, visit: morning.visit(), clay } })
 }
 
 // The clay that was being shaped for the customer who's now at the stall.
 pub fn left_in(morning: Morning) -> Vase? {
   draft = try @saved.value.draft
-  if draft.seed == morning.seed and draft.turn == morning.turn() { draft.clay } else { none }
+  if draft.seed == morning.seed and draft.visit == morning.visit() { draft.clay } else { none }
 }
 
 pub fn read_again() { @saved.read_again() }

@@ -29,6 +29,9 @@ live saved = storage.slot("morning", Saved {}, on.outside_change: follow_other_t
 
 pub var phase = Phase.asking
 
+// Whether the customer has said that they can't come back.
+pub var has_declined = false
+
 pub live today = @saved.value.morning
 
 // A copy is saved as soon as it's handed over, while its customer is still saying thanks.
@@ -79,6 +82,7 @@ fn follow_other_tab() {
 fn start_visit() {
   hand_over.stop()
   @phase = :asking
+  @has_declined = false
 }
 
 pub fn ask_to_look() { @phase = :paused(glimpse) }
@@ -167,4 +171,23 @@ pub action hand_over() {
   }
 
   @phase = :asking
+  @has_declined = false
+}
+
+pub fn send_away() {
+  seen = @today else return
+
+  // A tab that has been asleep may not have heard of another's customer or clay.
+  @saved.read_again()
+  draft.read_again()
+  clay = if @has_own_clay { some(potter.shape) } else { @saved_clay }
+  if @today != seen or clay != lump { return }
+
+  var morning = seen
+  if morning.send_away() {
+    start_visit()
+    replace_morning(seen, morning)
+  } else {
+    @has_declined = true
+  }
 }

@@ -4,8 +4,8 @@ import json { Json }
 import storage
 import ./rules/morning { Morning }
 
-data Visit { seed: u32, turn: Int }
-Visit is Json
+data Visit { seed: u32, number: Int }
+Visit is Json { number as "turn" }
 
 data Saved { visit: Visit? = none }
 Saved is Json
@@ -13,7 +13,7 @@ Saved is Json
 // The morning's own save tells the player if there's no room.
 live saved = storage.slot("last_look", Saved {}, shows_notice: false)
 
-fn visit_in(morning: Morning) -> Visit { Visit { seed: morning.seed, turn: morning.turn() } }
+fn visit_in(morning: Morning) -> Visit { Visit { seed: morning.seed, number: morning.visit() } }
 
 pub fn keep(morning: Morning) { @saved.set(Saved { visit: visit_in(morning) }) }
 

@@ -1,11 +1,18 @@
 // A customer whose vase was missed is sent away, and comes back.
-import test_tabs { BrowserTab, css, wait }
+import test_tabs { BoundingBox, BrowserTab, css, wait }
 import ./book/steps { open_noon, sign_as, turn_to }
-import ./helpers { drawn_vase, make_copy, open_morning }
+import ./helpers {
+  clay_in, drag, drawn_vase, encloses, make_copy, open_morning, saved_text, wheel, windows,
+}
+import ./market/customers { Customer }
+import ./rules/antiques { Antique }
+import ./rules/clay { lump }
 import ./rules/morning { Morning }
 import ./rules/vase { Vase, cylinder }
 
 with test_tabs
+
+const missed_it = "I missed it"
 
 // The customers arrive as Odile, Kwame, Mei, Anselm, Priya and so on.
 fn morning_after(served: Int) -> Morning {
@@ -71,6 +78,147 @@ fn expect_noon_of(tab: BrowserTab, visits: [Visit]) {
         == "{8 + turn / 3}:{(turn % 3 * 20).zero_pad(2)} for {visits[turn].customer}"
     }
   }
+}
+
+fn at_the_wheel(served: Int) -> BrowserTab {
+  tab = open_morning(morning_after(served))
+  look(tab)
+  tab
+}
+
+fn expect_kwame_to_be_first(tab: BrowserTab) {
+  expect customer_in(tab) == "Kwame" and tab.is_visible("Ready to look?")
+  expect text_of(tab, ".progress") == "8:00 Customer 1 of 12"
+}
+
+test "another customer steps up at the same time, with a whole look and fresh clay" {
+  tab = at_the_wheel(0)
+  if each(false, true) {
+    for key in ["left", "ctrl+z"] { tab.press(key) }
+  }
+
+  tab.click(missed_it)
+  expect_kwame_to_be_first(tab)
+  expect look(tab).vase == Antique.pear.vase()
+  expect clay_in(tab) == lump and tab.is_disabled("Redo") and not tab.is_visible(missed_it)
+}
+
+test "the customer comes back once, with the same vase and glaze, and noon counts it once" {
+  set_time_limit(120s)
+  tab = open_morning(morning_after(0))
+  thistle = look(tab)
+  tab.click(missed_it)
+  visits = serve(tab, 12)
+  [back] = visits.filter(visit => visit.is_back) else panic("just one customer comes back")
+  expect back.customer == "Odile"
+    and back.seen == thistle
+    and thistle.vase == Antique.thistle.vase()
+  expect Set.of(visits.map(visit => visit.customer)).size == 12
+  expect_noon_of(tab, visits)
+  expect tab.texts(css(".strays figcaption")) == ["Thistle", "Decanter", "Plum vase"]
+  expect sight_of(tab, ".strays figure:first-of-type").vase == back.made
+}
+
+test "the last customer but one comes back last, with the same copy of the player's" {
+  tab = open_morning(morning_after(10))
+  krater = look(tab)
+  tab.click(missed_it)
+  visits = serve(tab, 2)
+  expect visits.map(visit => (visit.customer, visit.is_back)) == [("Idris", false), ("Greta", true)]
+  expect visits[1].seen == krater and krater.vase == cylinder(2007, 500)
+}
+
+test "the button is only at the wheel, and works only on untouched clay, by keyboard too" {
+  tab = open_morning(morning_after(0))
+  expect not tab.is_visible(missed_it)
+  tab.click("Show me")
+  expect not tab.is_visible(missed_it)
+  wait(3s)
+  drag(tab, (66.0, -145.0), (120.0, -145.0))
+  expect tab.is_disabled(missed_it)
+  tab.click("Undo")
+  tab.press_in("Redo", "tab")
+  expect tab.is_focused(missed_it)
+  tab.press(each("enter", "space"))
+  expect_kwame_to_be_first(tab)
+  expect tab.is_focused("Show me")
+}
+
+test "the button is in view on a phone, and fits the panel in a window of any size" {
+  set_time_limit(120s)
+  tab = at_the_wheel(0)
+  tab.resize(390, 800)
+  screen = BoundingBox { x: 0.0, y: 0.0, width: 390.0, height: 800.0 }
+  for part in [missed_it, wheel, "Hand it over"] { expect encloses(screen, tab.bounding_box(part)) }
+  for (across, down) in windows {
+    tab.resize(across, down)
+    expect encloses(tab.bounding_box(css(".panel")), tab.bounding_box(missed_it))
+    expect not tab.overflows_horizontally(css(".endings, .endings button"))
+  }
+}
+
+test "a double click doesn't start the next customer's look" {
+  tab = at_the_wheel(0)
+  tab.resize(390, 800)
+  tab.double_click(missed_it)
+  expect_kwame_to_be_first(tab)
+}
+
+test "a reload keeps the new customer, the used chance and the return, until a new morning" {
+  tab = at_the_wheel(0)
+  tab.click(missed_it)
+  tab.reload()
+  expect_kwame_to_be_first(tab)
+  always(() => not tab.is_visible(missed_it), () => { _ = serve(tab, 2) })
+  tab.reload()
+  expect customer_in(tab) == "Odile" and is_back(tab) and look(tab).vase == Antique.thistle.vase()
+  tab.reload()
+  expect clay_in(tab) == lump and not tab.is_visible(missed_it)
+  for button in ["Start over", "Clear it", "Open the stall"] { tab.click(button) }
+  look(tab)
+  expect not tab.is_disabled(missed_it)
+}
+
+test "the last customer can't come back, and is served as usual" {
+  tab = at_the_wheel(11)
+  tab.click(missed_it)
+  expect tab.has_text(css(".speech"), "I can't come back")
+  expect clay_in(tab) == lump and not tab.is_visible("Show me") and not tab.is_disabled(missed_it)
+  expect tab.stored(:local, "morning") == saved_text(morning_after(11))
+  make_copy(tab, ["left"])
+  expect tab.is_visible("You've been copying yourself.")
+}
+
+test "the clay stays at the vase's scale when a customer says that they can't come back" {
+  by_length = Customer.all.sorted_by(customer => customer.request().size)
+  seed = u32(Int(by_length[each(0, 23)]))
+  tab = open_morning(Morning(seed, [:pear, :moon, :drum, :pear, :moon, :plum, :pear]))
+  tab.resize(each(320, 360), 640)
+  stand = tab.bounding_box(css(".stand"))
+  look(tab)
+  tab.click(missed_it)
+  expect tab.has_text(css(".speech"), "I can't come back")
+  expect (tab.bounding_box(wheel).width - stand.width).abs() < 0.1
+}
+
+test "after a customer who can't come back, the next can still be sent away" {
+  tab = open_morning(Morning(0, [:pear, :moon, :drum, :pear, :moon, :plum, :pear]))
+  look(tab)
+  tab.click(missed_it)
+  expect tab.has_text(css(".speech"), "I can't come back")
+  make_copy(tab, ["left"])
+  expect tab.has_text(css(".speech"), "mantelpiece")
+  look(tab)
+  tab.click(missed_it)
+  expect customer_in(tab) == "Mei"
+}
+
+test "a customer is sent away and comes back even if that couldn't be saved" {
+  tab = open_morning(morning_after(0))
+  tab.set_storage_full(true)
+  look(tab)
+  tab.click(missed_it)
+  expect serve(tab, 3).map(visit => visit.customer) == ["Kwame", "Mei", "Odile"]
 }
 
 test "noon and the book show a morning as it was served, with the glazes that were seen" {

@@ -51,7 +51,8 @@ const thanks: List<Text> = [
   "You have an eye, you know.",
 ]
 
-pub const back_again = "I'm back, as promised! Have another look, and make me one just like it."
+pub const back_again = "I'm back, as promised, and I'd still love one just like it."
+pub const cannot_come_back = "I'm sorry, I can't come back today."
 
 pub fn Customer.request(self) -> Text { "{@story} {requests[Int(self) % requests.size]}" }
 pub fn Customer.farewell(self) -> Text { thanks[Int(self) % thanks.size] }

@@ -53,6 +53,10 @@ header button { justify-self: end; width: auto; padding-block: 0.5rem; font-size
 .panel p { margin: 0; color: var(--faded-ink) }
 .panel .primary { min-height: 2.9rem; margin-top: auto; font-size: 1.05rem }
 
+.endings { display: flex; gap: 0.35rem; margin-top: auto }
+.endings button { flex: auto; height: auto; padding-inline: 0.25rem }
+.endings .primary { flex-grow: 3 }
+
 .fuse { height: 0.6rem; margin-block: auto 1.15rem; border-radius: 1rem; background: var(--rule); overflow: hidden }
 .fuse div { height: 100%; background: var(--rust) }
 

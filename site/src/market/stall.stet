@@ -4,7 +4,7 @@ import ../drawing/pot { Pot, glaze_at }
 import ../drawing/scenery { Scenery }
 import ../game
 import ../rules/morning { Morning }
-import ./customers { back_again, customer_at }
+import ./customers { customer_at }
 import ./potter
 import ./stand { Stand }
 import ./tools { Tools }
@@ -12,13 +12,6 @@ import ./visitor { Visitor }
 import ./wheel { Wheel, WheelHead, frame }
 
 pub view Stall(morning: Morning) {
-  live customer = customer_at(morning.seed, morning.arrival_at(game.turn))
-  live speech: Text = match game.phase {
-    :thanking => @customer.farewell()
-    _ if morning.miss?.back_at == game.turn => back_again
-    else => @customer.request()
-  }
-
   <main class="stall">
     <header>
       <h1>"The Vase You Remember"</h1>
@@ -29,10 +22,17 @@ pub view Stall(morning: Morning) {
       <button class="plain" on.click={game.ask_to_start_over()}>"Start over"</button>
     </header>
     <Scenery progress={F64(game.turn) / F64(morning.customers())}/>
-    <Visitor customer={@customer} speech={@speech} is_served={game.phase == :thanking}/>
+    <Visitor
+      customer={customer_at(morning.seed, morning.arrival_at(game.turn))}
+      is_back={morning.miss?.back_at == game.turn}
+      has_declined={game.has_declined}
+      is_served={game.phase == :thanking}
+    />
     <div class="stage"><div><Stage morning={morning}/></div></div>
     <div class="counter"></div>
-    <section class="panel" aria-label="What to do"><Panel/></section>
+    <section class="panel" aria-label="What to do">
+      <Panel has_chance={morning.miss is none}/>
+    </section>
   </main>
 }
 
@@ -50,7 +50,7 @@ view Stage(morning: Morning) {
   }
 }
 
-view Panel() {
+view Panel(has_chance: Bool) {
   match game.phase {
     :asking => {
       <h2>"Ready to look?"</h2>
@@ -69,9 +69,16 @@ view Panel() {
     :shaping => {
       <h2 class="roomy-only">"Now make it"</h2>
       <Tools/>
-      <button class="primary" disabled={potter.is_untouched} on.click={game.hand_over()}>
-        "Hand it over"
-      </button>
+      <div class="endings">
+        if has_chance {
+          <button disabled={not potter.is_untouched} on.click={game.send_away()}>
+            "I missed it"
+          </button>
+        }
+        <button class="primary" disabled={potter.is_untouched} on.click={game.hand_over()}>
+          "Hand it over"
+        </button>
+      </div>
     }
     :thanking => {
       <h2>"Sold!"</h2>

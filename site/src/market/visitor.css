@@ -15,6 +15,11 @@ blockquote {
 blockquote::after { content: ""; position: absolute; inset: auto auto -0.45rem 46%; width: 1rem; height: 1rem; background: inherit; rotate: 45deg }
 .speech { margin: 0.2rem 0 0; font: italic 1.15rem/1.35 var(--font-heading) }
 
+/* The bubble keeps the request's size, or the clay's scale would change after the look. */
+.declining { display: grid }
+.declining::after { content: attr(data-request); visibility: hidden }
+.declining::after, .declining span { grid-area: 1 / 1 }
+
 @keyframes walk-up { from { translate: -3rem 0; opacity: 0 } }
 
 @media (max-height: 520px), (max-width: 600px) {

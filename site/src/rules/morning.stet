@@ -55,6 +55,9 @@ pub fn Morning.customers(self) -> Size { @lineages.size }
 pub fn Morning.turn(self) -> Size { @copies.size }
 pub fn Morning.is_over(self) -> Bool { @turn() == @customers() }
 
+// How many visits have ended, whether in a copy or in a customer being sent away.
+pub fn Morning.visit(self) -> Int { @turn() + Int(@miss is not none) }
+
 // The stall opens at eight, and its customers are evenly spread until noon.
 pub fn Morning.time_at(self, turn: Size) -> Text {
   require turn < @lineages.size
