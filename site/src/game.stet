@@ -117,12 +117,16 @@ task time_look {
   }
 }
 
-// A tab that has been asleep may not have heard of another's look, so this reads the saves again.
-fn is_look_still_due() -> Bool {
-  known = @today
+// A tab that has been asleep may not have heard of another's customer, look or clay.
+fn catch_up() {
   @saved.read_again()
   draft.read_again()
   last_look.read_again()
+}
+
+fn is_look_still_due() -> Bool {
+  known = @today
+  catch_up()
   @today == known and @saved_clay is none
 }
 
@@ -176,10 +180,7 @@ pub action hand_over() {
 
 pub fn send_away() {
   seen = @today else return
-
-  // A tab that has been asleep may not have heard of another's customer or clay.
-  @saved.read_again()
-  draft.read_again()
+  catch_up()
   clay = if @has_own_clay { some(potter.shape) } else { @saved_clay }
   if @today != seen or clay != lump { return }
 

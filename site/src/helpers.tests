@@ -65,6 +65,14 @@ pub fn open_saved(saved: Str) -> BrowserTab {
 pub fn saved_text(morning: Morning) -> Text { "\{\"morning\":{json.encode(morning)}}" }
 pub fn open_morning(morning: Morning) -> BrowserTab { open_saved(saved_text(morning)) }
 
+pub fn saves_of(tab: BrowserTab) -> List<(Text, Text?)> {
+  tab.stored_keys(:local).sorted().map(key => (key, tab.stored(:local, key)))
+}
+
+pub fn pass_saves(from: BrowserTab, to: BrowserTab, is_heard: Bool) {
+  for (key, text) in saves_of(from) { to.store(:local, key, text, is_heard: is_heard) }
+}
+
 // Phones, tablets and laptops, held either way or zoomed in.
 pub const windows: List<(Int, Int)> = [
   (320, 568), (360, 640), (640, 720), (820, 1180), (1000, 900), (568, 320), (667, 375), (853, 480),

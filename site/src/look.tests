@@ -2,7 +2,10 @@
 import json
 import random
 import test_tabs { BrowserTab, css, open_tab, wait }
-import ./helpers { clay_in, drawn_vase, make_copy, open_morning, saved_text, take_a_look, wheel }
+import ./helpers {
+  clay_in, drawn_vase, make_copy, open_morning, pass_saves, saved_text, saves_of, take_a_look,
+  wheel,
+}
 import ./rules/antiques { Antique }
 import ./rules/clay { lump }
 import ./rules/morning { Morning }
@@ -169,14 +172,6 @@ fn open_distant_tab() -> BrowserTab {
   tab = open_tab("/", browser: "distant")
   tab.store(:local, "morning", saved_text(small_morning))
   tab
-}
-
-fn saves_of(tab: BrowserTab) -> List<(Text, Text?)> {
-  tab.stored_keys(:local).sorted().map(key => (key, tab.stored(:local, key)))
-}
-
-fn pass_saves(from: BrowserTab, to: BrowserTab, is_heard: Bool) {
-  for (key, text) in saves_of(from) { to.store(:local, key, text, is_heard: is_heard) }
 }
 
 test "wherever a tab was left, awake or asleep, it goes to the wheel after another's look" {

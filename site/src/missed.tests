@@ -1,13 +1,16 @@
 // A customer whose vase was missed is sent away, and comes back.
-import test_tabs { BoundingBox, BrowserTab, css, wait }
-import ./book/steps { open_noon, sign_as, turn_to }
+import json
+import test_tabs { BoundingBox, BrowserTab, css, open_blank_tab, open_tab, wait }
+import ./book/steps { open_noon, potters_in, sign_as, turn_to }
 import ./helpers {
-  clay_in, drag, drawn_vase, encloses, make_copy, open_morning, saved_text, wheel, windows,
+  clay_in, drag, drawn_vase, encloses, make_copy, open_morning, pass_saves, saved_text, saves_of,
+  wheel, windows,
 }
 import ./market/customers { Customer }
 import ./rules/antiques { Antique }
 import ./rules/clay { lump }
 import ./rules/morning { Morning }
+import ./rules/samples { short_morning, taller }
 import ./rules/vase { Vase, cylinder }
 
 with test_tabs
@@ -238,4 +241,89 @@ test "noon and the book show a morning as it was served, with the glazes that we
   turn_to(tab, "Kiln")
   open_noon(tab, 1)
   expect_noon_of(tab, visits)
+}
+
+test "another tab follows to the new customer, and has no second chance" {
+  first = at_the_wheel(0)
+  second = open_tab("/")
+  first.click(missed_it)
+  for tab in [first, second] { expect_kwame_to_be_first(tab) }
+  look(first)
+  expect clay_in(second) == lump and not second.is_visible(missed_it)
+}
+
+// A tab in a browser of its own, so that a test decides when the first hears of its saves.
+fn distant_twin(tab: BrowserTab) -> BrowserTab {
+  twin = open_tab("/", browser: "distant")
+  twin.set_frame_rate(2)
+  pass_saves(tab, twin, true)
+  twin
+}
+
+type Ending = miss | undo_and_miss | hand_over
+
+test "a tab that hasn't heard can't send a second customer away, or serve the one who left" {
+  set_time_limit(120s)
+  tab = at_the_wheel(0)
+  other = distant_twin(tab)
+  other.click(missed_it)
+  pass_saves(other, tab, false)
+  ending = each(Ending.all)
+  if ending != :miss { tab.press("left") }
+  if ending == :undo_and_miss { tab.click("Undo") }
+  tab.click(if ending == :hand_over { "Hand it over" } else { missed_it })
+  for either in [tab, other] { expect_kwame_to_be_first(either) }
+  expect tab.stored(:local, "morning") == other.stored(:local, "morning")
+}
+
+test "a tab that hasn't heard of another's clay or copy catches up, and sends nobody away" {
+  set_time_limit(120s)
+  tab = at_the_wheel(0)
+  other = distant_twin(tab)
+  other.press("left")
+  if each(false, true) {
+    make_copy(other, [])
+    look(other)
+  }
+
+  pass_saves(other, tab, false)
+  tab.click(missed_it)
+  expect customer_in(tab) == customer_in(other) and clay_in(tab) == clay_in(other)
+  expect saves_of(tab) == saves_of(other)
+}
+
+// A morning as pages saved it before anyone could be sent away.
+fn old_text(morning: Morning) -> Text {
+  (lineages, copies) = (json.encode(morning.lineages), json.encode(morning.copies))
+  "\{\"seed\":{morning.seed},\"lineages\":{lineages},\"copies\":{copies}}"
+}
+
+test "a book that an older page signed opens whole" {
+  tab = open_blank_tab()
+  for seed in 1..=3 {
+    id = "{seed}-2610846821"
+    signature = `"name":"Kiln","signed_at":"2026-10-01T12:00:00.000Z"`
+    morning = old_text(short_morning(u32(seed), taller))
+    tab.store(:local, "book/{id}", "\{\"id\":\"{id}\",{signature},\"morning\":{morning}}")
+  }
+
+  tab.visit("/")
+  for button in ["Open the book", "Open it"] { tab.click(button) }
+  expect potters_in(tab) == ["Kiln 3 mornings · 28.3 cm"]
+  expect not tab.has_text(css("main"), "damaged")
+}
+
+test "a morning that an older page saved goes on with the same customer, who can be sent away" {
+  tab = open_blank_tab()
+  tab.store(:local, "morning", "\{\"morning\":{old_text(morning_after(4))}}")
+  has_looked = each(false, true)
+  if has_looked {
+    tab.store(:local, "last_look", `{"visit":{"seed":0,"turn":4}}`)
+  }
+
+  tab.visit("/")
+  if not has_looked { expect look(tab).vase == Antique.decanter.vase() }
+  expect customer_in(tab) == "Priya" and text_of(tab, ".progress") == "9:20 Customer 5 of 12"
+  tab.click(missed_it)
+  expect customer_in(tab) == "Tomas"
 }
