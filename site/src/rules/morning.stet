@@ -1,7 +1,7 @@
 // A morning at the stall: whose turn it is, what they show, and the copies made so far.
 import json { Json }
 import ./antiques { Antique }
-import ./queue { Length, Queue, has_families_to_compare, postponed, visits }
+import ./queue { Length, Queue, has_families_to_compare, postponed, puts_off, visits }
 import ./vase { Vase }
 
 // A customer who was sent away at one turn, to be served at a later one.
@@ -98,7 +98,7 @@ pub fn Morning.shown_at(self, turn: Size) -> Vase {
 pub fn Morning.hand_over(edit self, turn: Int, made: Vase) -> Bool {
   claim result == (turn == old @copies.size and turn < old @lineages.size)
   claim @copies == if result { old @copies + [made] } else { old @copies }
-  claim @lineages == old @lineages and @seed == old @seed
+  claim @lineages == old @lineages and @seed == old @seed and @miss == old @miss
 
   if turn != @turn() or @is_over() { return false }
   @copies.push(made)
@@ -107,14 +107,61 @@ pub fn Morning.hand_over(edit self, turn: Int, made: Vase) -> Bool {
 
 // Asks the customer who's at the stall to come back later. Returns false if they can't.
 pub fn Morning.send_away(edit self) -> Bool {
+  spec now = old @copies.size
+
+  // It's refused only if the chance has been used, or no order fits them in.
+  claim result
+    == (old @miss is none
+      and now < @lineages.size
+      and any order: List<Antique> { puts_off(order, old @lineages, now) })
+  claim if not result { identical(self, old self) }
+  claim @copies == old @copies and @seed == old @seed
+
+  // Someone else steps up, with another lineage. The first is back later, with the same lineage.
+  claim if result {
+    @miss is some(miss)
+      and miss.left_at == now
+      and @arrival_at(now) != (old self).arrival_at(now)
+      and @lineages[now] != (old @lineages)[now]
+      and @arrival_at(miss.back_at) == (old self).arrival_at(now)
+      and @lineages[miss.back_at] == (old @lineages)[now]
+  }
+
   if @miss is not none or @is_over() { return false }
 
   turn = @turn()
   order = postponed(@lineages, turn) else return false
   wait = order[turn..].find(@lineages[turn]) else panic("a visit that's put off is still to come")
+  proof queue.order_keeps_families(order, @lineages)
   @lineages = order
   @miss = Miss { left_at: turn, back_at: turn + wait }
   true
+}
+
+// Every turn goes to one of the morning's customers, and each of them has exactly one turn.
+pub proof fn each_is_served_once(morning: Morning, arrival: Size) {
+  require arrival < morning.customers()
+
+  claim every turn in 0..morning.customers() { morning.arrival_at(turn) < morning.customers() }
+  claim any turn in 0..morning.customers() {
+    every other in 0..morning.customers() {
+      (morning.arrival_at(other) == arrival) == (other == turn)
+    }
+  }
+}
+
+spec fn sent_away(before: Morning) -> Morning? {
+  var after = before
+  if after.send_away() { after } else { none }
+}
+
+// Whatever copies are made meanwhile, a customer comes back with the vase that was missed.
+pub proof fn same_vase_comes_back(before: Morning, after: Morning, later: Morning) {
+  require sent_away(before) == after
+  require later.lineages == after.lineages and later.copies.starts_with(after.copies)
+  require after.miss?.back_at == later.turn()
+
+  claim later.shown_at(later.turn()) == before.shown_at(before.turn())
 }
 
 // One generation of a family.

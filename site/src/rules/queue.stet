@@ -33,6 +33,14 @@ pub fn visits(lineages: [Antique], antique: Antique) -> Int {
   lineages.count(lineage => lineage == antique)
 }
 
+pub proof fn order_keeps_families(one: [Antique], other: [Antique]) {
+  require is_permutation(one, other)
+
+  claim has_families_to_compare(one) == has_families_to_compare(other)
+
+  prove every antique: Antique { visits(one, antique) == visits(other, antique) }
+}
+
 // About one shuffle in nine is well spaced, so this takes only a few tries.
 pub fn deal(length: Length, seed: Int) -> Queue {
   var rng = random.new(seed)
@@ -55,10 +63,24 @@ fn shuffled_rounds(length: Length, edit rng: Rng) -> List<Antique> {
   lineages
 }
 
+// The order has the same vases, well spaced, and first differs at this turn.
+pub spec fn puts_off(order: [Antique], lineages: [Antique], turn: Int) -> Bool {
+  order.size == lineages.size
+    and is_permutation(order, lineages)
+    and is_well_spaced(order)
+    and order.starts_with(lineages[..turn])
+    and order[turn] != lineages[turn]
+}
+
 // Puts off the visit at `turn`, or returns none if there's no way to. Two others come first, as
 // between any of a lineage's visits, unless there's only room for one.
 pub fn postponed(lineages: Queue, turn: Size) -> Queue? {
   require turn < lineages.size
+
+  claim match result {
+    some(order) => puts_off(order, lineages, turn)
+    none => every order: List<Antique> { not puts_off(order, lineages, turn) }
+  }
 
   served = lineages[..turn]
   waiting = lineages[turn..]
@@ -66,15 +88,38 @@ pub fn postponed(lineages: Queue, turn: Size) -> Queue? {
   completed(served, waiting, lineages[turn], turn + 1)
 }
 
+spec fn completes(
+  order: [Antique],
+  placed: [Antique],
+  waiting: [Antique],
+  away: Antique,
+  until: Int,
+) -> Bool {
+  order.size == placed.size + waiting.size
+    and is_permutation(order, placed + waiting)
+    and is_well_spaced(order)
+    and order.starts_with(placed)
+    and every turn in placed.size..min(until, order.size) { order[turn] != away }
+}
+
 // Adds those who are waiting, as near to their own order as the spacing allows, and with `away` at
 // no turn before `until`. It tries every order before it gives up.
 fn completed(placed: [Antique], waiting: [Antique], away: Antique, until: Int) -> Queue? {
   require is_well_spaced(placed)
 
+  claim match result {
+    some(order) => completes(order, placed, waiting, away, until)
+    none => every order: List<Antique> { not completes(order, placed, waiting, away, until) }
+  }
+
   if waiting.is_empty() { return placed.list() }
 
   recent = placed[max(placed.size - soonest_return + 1, 0)..]
   for i, next in waiting {
+    invariant every order: List<Antique> {
+      if completes(order, placed, waiting, away, until) { not waiting[..i].has(order[placed.size]) }
+    }
+
     was_tried = waiting[..i].has(next)
     if was_tried or recent.has(next) or (next == away and placed.size < until) { continue }
 
