@@ -243,6 +243,14 @@ test "noon and the book show a morning as it was served, with the glazes that we
   expect_noon_of(tab, visits)
 }
 
+test "the parade has room for the arrow to a vase that came back late" {
+  var morning = Morning(0, Antique.all.list() + [:gourd, :amphora])
+  for turn in 0..14 { _ = morning.hand_over(turn, lump) }
+  tab = open_morning(morning)
+  top = tab.bounding_box(css(".parade svg")).y
+  expect tab.bounding_boxes(css(".parade .arrow")).map(arrow => arrow.y >= top) == [true, true]
+}
+
 test "another tab follows to the new customer, and has no second chance" {
   first = at_the_wheel(0)
   second = open_tab("/")

@@ -35,7 +35,9 @@ pub view Parade(morning: Morning) {
 
 view Arrow(from: Int, to: Int, color: Literal) {
   (start, end) = (from * spacing + 40, to * spacing - 40)
-  top = arrow_level - 120 - 30 * (to - from)
+
+  // An arrow that spans more than 11 vases rises no higher, or it would leave the picture.
+  top = arrow_level - 120 - 30 * min(to - from, 11)
 
   <path
     class="arrow"
