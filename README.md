@@ -74,6 +74,8 @@ signing says why and the morning stays unsigned. A damaged morning is left out, 
   three short mornings and 21 after ten. With full mornings, 79 had one after three and 9 after ten.
 - **Saves may not outlast a killed browser,** which can lose its last minute of copies, clay,
   looks and changes to the book.
+- **A tab that has been open since before I missed it was added needs a reload.** If it hands over
+  a copy, the morning keeps its new order but forgets who was sent away.
 - **Tabs have no lock on the book.** If two change the same morning within a few milliseconds, the
   later save wins. That can't put a morning in twice, or touch another one.
 
@@ -85,8 +87,8 @@ the rules the right values, draws and words their answers truly, and doesn't pan
 
 **Every returning vase is exactly your previous copy.**
 
-- *Proved:* Handing over a copy records it unchanged, and none of a morning's methods changes its
-  queue or an earlier copy. A customer's vase is the latest copy in its lineage, or the antique if
+- *Proved:* Handing over a copy records it unchanged, and none of a morning's methods changes a
+  turn that has been played. A customer's vase is the latest copy in its lineage, or the antique if
   there's none.
 - *Checked by the compiler:* Apart from signing, moving and removing in the book, only three
   functions save anything: one the morning, one the clay, and one that a look was given. The end of
@@ -96,7 +98,7 @@ the rules the right values, draws and words their answers truly, and doesn't pan
   scale. A tab that has fallen behind leaves the saved morning alone, whether it opens the stall,
   hands over a copy or starts over.
 
-**Each customer gives one look, of three whole seconds.**
+**Each visit gives one look, of three whole seconds.**
 
 - *Only tested:* The clay comes after three seconds in which the vase could be seen, however they
   were interrupted, and the bar agrees with the time that's left. After that, no reload or other tab
@@ -107,9 +109,22 @@ the rules the right values, draws and words their answers truly, and doesn't pan
 
 - *Checked at run time:* The dealer shuffles until a queue is well spaced, and a saved one is
   checked as it's read.
-- *Proved:* In any morning that passes that check, at least two other customers come between a
-  lineage's visits.
+- *Proved:* In any morning that passes that check, at least two other customers are served between a
+  lineage's turns, and sending one away keeps that so. A missed look isn't a turn, but whoever steps
+  up after it has another lineage.
 - *Only tested:* The dealer finishes, with the right number of each vase.
+
+**At most one customer is sent away, and by noon each has been served exactly once.**
+
+- *Proved:* Each of a morning's customers has exactly one turn. No method adds or drops a vase, and
+  the order changes only when a customer is sent away, which happens at most once. They come back
+  after someone else and before noon, with the same shape, whatever is made meanwhile.
+- *Proved:* Sending a customer away is refused exactly when the chance has been used, or no well
+  spaced order of the vases still to come begins with another lineage. A refusal changes nothing.
+- *Only tested:* In a morning that was dealt, only the last customer is refused. Two others come
+  first whenever they can. The button needs untouched clay. Faces and glazes stay with their
+  customers, at the stall, at noon and in the book. What reloads, other tabs and older saves do is
+  only tested too.
 
 **A drift is a habit only when it runs the same way in most lineages.**
 
@@ -179,9 +194,9 @@ the gap, the order of the habits and the rest of the shaping are only tested.
 - A character in a name is what you'd see as one, so an accented letter or an emoji counts once.
 - A potter's mornings are numbered from the first that was signed, and dated in the reader's time
   zone. Moving one to its own potter in another case changes nothing.
-- A morning counts as damaged if its vases no longer match their checksum, even if it can be read.
-  It stays in storage, keeps its notice, and isn't one of the 100. A book that has only damaged
-  mornings still opens, to say so.
+- A morning counts as damaged if its vases, or its note of who was sent away, no longer match their
+  checksum, even if it can be read. It stays in storage, keeps its notice, and isn't one of the 100.
+  A book that has only damaged mornings still opens, to say so.
 - The book has no address, so a reload shuts it. A tab that left it for the stall doesn't go back.
 - It's a toy and not an experiment. Two families of three can agree by chance, and every copy starts
   from the same cylinder, so a hurried player will drift toward that.
