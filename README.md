@@ -74,104 +74,110 @@ signing says why and the morning stays unsigned. A damaged morning is left out, 
   three short mornings and 21 after ten. With full mornings, 79 had one after three and 9 after ten.
 - **Saves may not outlast a killed browser,** which can lose its last minute of copies, clay,
   looks and changes to the book.
+- **With storage full, a reload goes back to the last save.** The copies since then are lost, and a
+  miss is forgotten, so a second customer can be sent away.
 - **A tab that has been open since before I missed it was added needs a reload.** If it hands over
-  a copy, the morning keeps its new order but forgets who was sent away.
+  a copy after a miss, the copy can go to the wrong family, and the miss is forgotten.
 - **Tabs have no lock on the book.** If two change the same morning within a few milliseconds, the
   later save wins. That can't put a morning in twice, or touch another one.
 
 ## Its rules
 
-The proofs are about calls that return, and all but two are about the functions in rules/. Those two,
-on signing and removing, rest on Stet's experimental model of a page. That the page otherwise passes
-the rules the right values, draws and words their answers truly, and doesn't panic is only tested.
+A *lineage* is an antique and the copies that descend from it. One that has come back is a *family*.
+
+**The proofs cover the game's rules, and hardly any of the page around them.** It's only tested
+that the page gives the rules the right values, draws and words their answers truly, and doesn't
+crash or hang. So is all that saving, reloads and other tabs do, where Limits has the exceptions and
+REVIEWS.md the known bugs. The two proofs about the page itself rest on Stet's experimental model
+of one, and are marked †.
 
 **Every returning vase is exactly your previous copy.**
 
-- *Proved:* Handing over a copy records it unchanged, and none of a morning's methods changes a
-  turn that has been played. A customer's vase is the latest copy in its lineage, or the antique if
-  there's none.
-- *Checked by the compiler:* Apart from signing, moving and removing in the book, only three
-  functions save anything: one the morning, one the clay, and one that a look was given. The end of
-  a look can save only by the last of those.
-- *Only tested:* The clay on the wheel is what gets recorded, whether it was shaped by mouse, touch
-  or keys, smoothed, undone or redone. It survives a reload, and is drawn faithfully and at the same
-  scale. A tab that has fallen behind leaves the saved morning alone, whether it opens the stall,
-  hands over a copy or starts over.
+- *Proved:* A copy is recorded just as it's handed over, and later play never changes it. A
+  customer's vase is the latest copy in its lineage, or the antique if there's none.
+- *Checked by the compiler:* Besides the book, the page saves in just three places: the morning,
+  the clay, and that a look was given. The end of a look saves only the last of those.
+- *Only tested:* What's handed over is the clay on the wheel, however you shaped it. It's drawn
+  faithfully, and at the same scale as the customer's vase. A tab that has fallen behind leaves the
+  saved morning alone.
 
 **Each visit gives one look, of three whole seconds.**
 
 - *Only tested:* The clay comes after three seconds in which the vase could be seen, however they
   were interrupted, and the bar agrees with the time that's left. After that, no reload or other tab
-  shows the vase during that visit, even a tab that slept through it. No tab's look changes
-  another's saved clay or copies.
+  shows the vase during that visit. No tab's look changes another's saved clay or copies.
 
 **The same lineage never appears twice in a row.**
 
-- *Checked at run time:* The dealer shuffles until a queue is well spaced, and a saved one is
-  checked as it's read.
-- *Proved:* In any morning that passes that check, at least two other customers are served between a
-  lineage's turns, and sending one away keeps that so. A missed look isn't a turn, but whoever steps
-  up after it has another lineage.
-- *Only tested:* The dealer finishes, with the right number of each vase.
+- *Checked as a morning is dealt or read:* It's *well spaced*, which means that at least two other
+  customers are served between a lineage's turns.
+- *Proved:* It stays well spaced, even when a customer is sent away. A missed look isn't a turn, but
+  whoever steps up next has another lineage.
+- *Only tested:* Dealing finishes, with the right number of each vase.
 
 **At most one customer is sent away, and by noon each has been served exactly once.**
 
-- *Proved:* Each of a morning's customers has exactly one turn. No method adds or drops a vase, and
-  the order changes only when a customer is sent away, which happens at most once. They come back
-  after someone else and before noon, with the same shape, whatever is made meanwhile.
-- *Proved:* Sending a customer away is refused exactly when the chance has been used, or no well
-  spaced order of the vases still to come begins with another lineage. A refusal changes nothing.
-- *Only tested:* In a morning that was dealt, only the last customer is refused. Two others come
-  first whenever they can. The button needs untouched clay. Faces and glazes stay with their
-  customers, at the stall, at noon and in the book. What reloads, other tabs and older saves do is
-  only tested too.
+- *Proved:* Each customer has exactly one turn, and no vase joins or leaves the morning. The order
+  changes only when a customer is sent away, and a morning that has recorded one miss allows no
+  other. That customer comes back after someone else and before noon, with the same shape.
+- *Proved:* A customer can't be sent away exactly when the chance has been used, or no well spaced
+  order of the remaining vases lets another lineage go first. Then nothing changes.
+- *Only tested:* In a morning that the game dealt, only the last customer can't come back. Two
+  others come first whenever they can. The button needs untouched clay. Faces and glazes stay with
+  their customers, at the stall, at noon and in the book.
 
 **A drift is a habit only when it runs the same way in most lineages.**
 
-- *Proved:* Each measure has one verdict. It's a habit exactly when more than half of the lineages
-  that came back moved that way, from the antique to the latest copy, by at least the measure's
-  threshold. There's none if they all ended as they began.
-- *Proved:* Each lineage that came back is a family, once, and no other is. A family has all of its
-  generations in order, from the antique to the latest copy, each copied from the one before. Each
-  vase that was copied just once is listed apart.
-- *Proved:* The belly is the widest of two kinds of place: the bumps that were found below the top
-  eighth, and the lower half above the bottom eighth. The neck is the longest stretch that's at most
-  three fifths as wide as the belly, and above the belly or a lobe. A lobe is a bump that was found,
-  is wider than that, and is at least an eighth of the way up. So a waist counts, whichever lobe is
-  wider. A stem with only the foot below it doesn't, unless the belly is in that foot.
-- *Only tested:* The proof about habits takes the measures and their thresholds as given. Finding
-  the bumps, working out each measure's figure, and each threshold's edge are tested. So is the
-  wording of all fourteen habits, on the cards, the shelves and the postcard.
+- *Proved:* Each measure has one verdict. It's a habit exactly when more than half of the families
+  moved that way by at least the measure's threshold, from the antique to the latest copy. There's
+  no habit if they all ended as they began.
+- *Proved:* The families are exactly the lineages that came back, each once. A family has all of its
+  generations in order, each copied from the one before. Vases that came once are listed apart.
+- *Proved:* The belly is at the widest bump below the top eighth, unless the lower half is wider
+  somewhere above the bottom eighth. Then it's there.
+- *Proved:* The neck is the longest narrow stretch above the belly or a lobe. Narrow means at most
+  three fifths as wide as the belly. A lobe is a bump that's wider than that, and at least an eighth
+  of the way up. So a waist counts, whichever lobe is wider. A stem with only the foot below it
+  doesn't, unless the belly is in that foot.
+- *Only tested:* Finding the bumps, working out each measure's figure, and the size of each
+  threshold. The proofs take all of those as given.
 
 **A signed morning is in the book exactly once, as it was made, until you remove it.**
 
-- *Proved:* The book that's read never has a morning twice. Its rules accept a signature exactly
-  when it has fewer than 100 mornings and none with that morning's id, and what's then handed over
-  to be saved is that very morning. A move changes only the name. Both take the spelling of a potter
-  who's already there. The function that removes a morning is called only after a confirmation.
-- *Only tested:* Saving and reading back, and what reloads, tabs that have fallen behind, full
-  storage and damage do. Two tabs' clashing changes are compared with a plain list. That no tab
-  shows the book during a morning is only tested too.
+- *Proved:* The book never has a morning twice. It accepts a signature exactly when it has fewer
+  than 100 mornings, and none with this one's checksum. What's sent to be saved is that very
+  morning.† A move changes only the name. Signing and moving both use the spelling of a potter who's
+  already there. Remove acts only after a confirmation.†
+- *Only tested:* A signed morning reads back as it was made, and stays until it's removed. Remove
+  takes out the morning that you chose. Full storage and damage do what's said above, and no tab
+  shows the book during a morning.
 
 **A lasting habit runs the same way in most of that potter's families, and nobody else's count.**
 
-- *Proved:* A potter has each of the mornings under their name once, and no other. Each measure has
-  one verdict over those mornings' families: lasting exactly when both conditions hold, no habit
-  exactly when neither way has a majority, and otherwise too soon to say.
-- *Only tested:* Which names are allowed, and which are one potter, which the proof takes as given.
-  So are the list of potters, their order and their mornings', the families that go into a potter's
-  vase, and the Lasting marks.
+- *Proved:* A potter has each of the mornings under their name once, and no other. Over those
+  mornings' families, each measure gets the verdict that "The stall's book" gives above: lasting,
+  too soon to say, or no habit if neither way has a majority.
+- *Only tested:* Which names are allowed, and which are one potter. The proof takes that as given.
+  The list of potters, the order of potters and mornings, the families that go into a potter's vase,
+  and the Lasting marks are only tested too.
 
-**A morning has at least two families to compare.** That's checked at run time, as a morning is
-dealt or read. That any two antiques start some way apart, which the comparison needs, is tested for
-every pair.
+**A morning has at least two families to compare.**
 
-**The rest.** It's proved that a pull puts the ring that's held where it's asked to go, within the
-clay's limits, and leaves the height and the clay beyond the tool's reach alone. It's proved that
-the ideal is the average of the families' last copies, rounded down, and that they count as having
-drawn together or moved apart exactly when their gap changed by a tenth or more, with the right
-percentage. The generations that are compared run from the originals to the last copies. Measuring
-the gap, the order of the habits and the rest of the shaping are only tested.
+- *Checked as a morning is dealt or read.* That their antiques start some way apart, which the
+  comparison needs, is tested for every pair.
+
+**The vase that you remember is the average of the families' last copies.**
+
+- *Proved:* It's that average, rounded down. The generations that are compared run from the
+  originals to the last copies. The families drew together, or moved apart, exactly when the gap
+  between them changed by a tenth or more, and the percentage is that change, rounded down.
+- *Only tested:* Measuring the gap, and the order in which habits are listed.
+
+**The clay goes where you pull it.**
+
+- *Proved:* A pull puts the point that you hold where it's asked to go, within the clay's limits. It
+  leaves the height alone, and the clay beyond the tool's reach.
+- *Only tested:* Turning a drag or a key into a pull, and the rest of the shaping.
 
 ## Where the brief was silent
 
