@@ -62,3 +62,55 @@ These gaps are known, and I saw each of them.
 
 A reload late in a look gives it again, and the pagoda's neck jumps, as README.md says. The owner
 has already accepted both, and the habits that chance names, which I didn't measure again.
+
+## 2027-01-08, of 371841a
+
+I found one more bug, which needs storage to have been full for a moment. The code hasn't changed
+since the review above, so its two bugs stand. I didn't check README.md's account of what's proved.
+
+### What I tried
+
+I drove the built page in Chromium, where the review above hadn't. All of this was right:
+
+- Noon for 120 saved mornings, some with zigzag or extreme vases. All seven measures on the shelves,
+  the habit cards, the gaps, the trend and the nearest antique matched my own sums. Only two zigzags'
+  necks differed. Each had several equally wide places, and README.md doesn't say which is the belly.
+- Three windows acting at random for 15 mornings, on a fast clock, with reloads, misses and signing.
+  Every look showed the right vase, and every copy was the clay on the wheel. None was lost.
+- A whole morning by touch, with the site's storage blocked. Signing then said why it couldn't.
+- Trace, a right click during a drag, a click between Undo and Redo, keys with nothing in focus, and
+  Ctrl+Z with Caps Lock or a Russian or Greek layout.
+- A double click or a quick double tap on Remove, with Remove it coming up under the pointer. Nothing
+  was removed. Enter, held on Open the stall, didn't start the look.
+- Names with markup, quotes, Arabic, Greek, Hangul and 20 flags, and names that begin with another's.
+  The date of signing in four time zones, a downloaded postcard, and dark mode.
+- The vase and the clay were at one scale in 22 windows, at three sizes of the browser's font.
+
+### Bugs
+
+**1. After storage has been full, one morning can be signed twice, and make lasting habits alone.**
+
+- *Input:* The ticket's short morning, which ends with the plum vase, and an empty book. Make each
+  copy by pressing Shift+↑ six times. After eleven customers, fill the site's storage under another
+  key, leaving 20 characters free. Serve the twelfth, and the page says that it couldn't save. At
+  noon, delete that key, and sign as Ann, which works. Reload. At the wheel, press →, hand it over,
+  and sign as Ann again.
+- *Right answer:* Ann has one morning and three families, and no lasting habit. README.md says that
+  a morning is signed once, and is in the book exactly once. The reload should open on the signed
+  noon, since there was room by then, and the book had all twelve copies.
+- *What it did:* The reload went back to "Customer 12 of 12", with no way to the book, and the next
+  noon was unsigned. Ann then had two mornings, which differed only in the plum vase. The same three
+  families counted twice, and gave her three lasting habits, each "In 6 of 6 families". Making room
+  by removing mornings from the book also ends with the morning in it twice.
+
+### For the owner to decide
+
+These are small, and neither SPEC.md nor README.md rules them out.
+
+- **At 400% zoom, a laptop's window cuts off the right of the stall,** and can't scroll to it. At 320
+  by 200, Start over and Redo are out of sight, as is nearly all of Trace and half of Hand it over.
+  At 455 by 217, they all fit.
+- **On a phone, the notice that a save failed covers Show me,** until it's dismissed.
+- **With forced colors, as in Windows' high contrast, the look has no bar** to show the time left.
+- **A name has no limit on its accents.** One letter with 300 of them is accepted, and draws a line
+  up through other potters' vases and names on the book's front.
