@@ -1,10 +1,12 @@
 // A morning goes into the book once, even if it's played to more than one ending.
+import json
 import test_tabs { BrowserTab, css, open_tab, wait }
-import ../helpers { make_copy, open_morning, take_a_look, wheel }
+import ../helpers { make_copy, open_morning, saved_text, take_a_look, wheel }
 import ../rules/clay { lump }
 import ../rules/morning { Morning }
+import ../rules/samples { entry_of }
 import ../rules/vase { Vase }
-import ./steps { saved_entries, saved_names, sign_as, signer, turn_to }
+import ./steps { key_of, saved_entries, saved_names, sign_as, signer, turn_to }
 
 with test_tabs
 
@@ -68,4 +70,41 @@ test "a tab that was left at the last customer's wheel can't sign another ending
   sign_unsaved_noon(first)
   try_to_sign_again(second, each("Ann", "Bo"))
   expect saved_names(first) == ["Ann"] and saved_mornings(first) == [morning_after(12)]
+}
+
+// The last customer but one was sent away, and the last two copies differ.
+fn other_ending() -> Morning {
+  var morning = morning_after(10)
+  expect morning.send_away()
+  for turn in 10..12 { _ = morning.hand_over(turn, Vase { ..lump, height: 2000 }) }
+  morning
+}
+
+type News = heard | unheard | found_on_reload
+
+test "wherever a tab has got to in a signed morning, it ends at that noon and adds nothing" {
+  set_time_limit(180s)
+  signed = entry_of("Ann", 1, other_ending())
+  tab = open_morning(morning_after(each(10, 11, 12)))
+  news = each(News.all)
+  tab.store(:local, key_of(signed), json.encode(signed), is_heard: news == :heard)
+  if news == :found_on_reload { tab.reload() }
+  try_to_sign_again(tab, "Bo")
+  expect saved_entries(tab) == [signed] and signer(tab) == "Ann"
+  expect tab.stored(:local, "morning") == saved_text(signed.morning)
+}
+
+test "of two endings that are signed before either tab hears of the other, one stays" {
+  first = open_morning(morning_after(12))
+  second = open_tab("/", browser: "distant")
+  second.store(:local, "morning", saved_text(other_ending()))
+  sign_as(first, "Ann")
+  wait(each(0ms, 2ms))
+  sign_as(second, "Bo")
+  (anns, bos) = (saved_entries(first)[0], saved_entries(second)[0])
+  first.store(:local, key_of(bos), json.encode(bos))
+  second.store(:local, key_of(anns), json.encode(anns))
+
+  // In one browser, an entry that either tab has taken out is gone for both.
+  expect saved_entries(first).count(entry => saved_entries(second).has(entry)) == 1
 }

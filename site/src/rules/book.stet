@@ -70,9 +70,9 @@ pub fn Book.signed(self, morning: Morning, name: Name, now: Moment) -> Entry {
     result.morning == morning and result.signed_at == now and result.name == @spelling_of(name)
   }
 
-  // Saving it can't replace another entry, or repeat one.
+  // Saving it can't replace another entry, or repeat its morning with any ending.
   claim if succeeds {
-    every other in @entries { other.id != result.id and other.morning != morning }
+    every other in @entries { other.id != result.id and not other.morning.is_same_morning(morning) }
   }
 
   id = id_of(morning)

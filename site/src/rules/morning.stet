@@ -34,6 +34,8 @@ pub type Morning {
       and @lineages.starts_with(old @lineages[..@copies.size])
       and is_permutation(@lineages, old @lineages)
   }
+  // However it's played, it stays the same morning.
+  claim every method { @is_same_morning(old self) }
   // Only sending a customer away changes the queue's order, and that happens at most once.
   claim every method {
     (@lineages == old @lineages and @miss == old @miss) or (old @miss is none and @miss is not none)
@@ -54,6 +56,12 @@ pub fn Morning.deal(length: Length, seed: u32) -> Morning {
 pub fn Morning.customers(self) -> Size { @lineages.size }
 pub fn Morning.turn(self) -> Size { @copies.size }
 pub fn Morning.is_over(self) -> Bool { @turn() == @customers() }
+
+// A morning is known by how it was dealt. One that goes back to an earlier save and is played
+// another way is still the same morning.
+pub fn Morning.is_same_morning(self, other: Morning) -> Bool {
+  @seed == other.seed and @customers() == other.customers()
+}
 
 // How many visits have ended, whether in a copy or in a customer being sent away.
 pub fn Morning.visit(self) -> Int { @turn() + Int(@miss is not none) }
