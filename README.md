@@ -44,7 +44,8 @@ served, with each vase in the glaze that you saw. A missed look isn't shown or c
 
 **Sign the book** at noon, and this browser keeps the morning under your name. A name has 1 to 20
 characters once its ends are trimmed. Names that differ only in case are one potter, whose first
-spelling stays. A morning is signed once, and after that, starting another asks nothing.
+spelling stays. A morning is signed once, and after that, starting another asks nothing. It then has
+the ending that was signed: a reload or a tab that's behind goes to that noon, and can't add another.
 
 The book opens from noon, and from the first screen after a warning. No tab shows it while a morning
 is under way. Its front has each potter's vase, which is the average of all their families' last
@@ -79,7 +80,9 @@ signing says why and the morning stays unsigned. A damaged morning is left out, 
 - **A tab that has been open since before I missed it was added needs a reload.** If it hands over
   a copy after a miss, the copy can go to the wrong family, and the miss is forgotten.
 - **Tabs have no lock on the book.** If two change the same morning within a few milliseconds, the
-  later save wins. That can't put a morning in twice, or touch another one.
+  later save wins. If they sign different endings of it, the later tab takes its own back as soon as
+  it hears of the other. Neither touches another morning.
+- **A morning that an older page signed twice stays in the book twice,** until you remove one.
 
 ## Its rules
 
@@ -144,12 +147,14 @@ of one, and are marked †.
 
 **A signed morning is in the book exactly once, as it was made, until you remove it.**
 
-- *Proved:* The book never has a morning twice. It accepts a signature exactly when it has fewer
-  than 100 mornings, and none with this one's checksum. What's sent to be saved is that very
-  morning.† A move changes only the name. Signing and moving both use the spelling of a potter who's
+- *Proved:* A morning is known by its seed and its length, which no way of playing it changes, and a
+  new one is never dealt that the book has. The book accepts a signature exactly when it has fewer
+  than 100 mornings, and has neither this one, with any ending, nor its checksum. What's sent to be
+  saved is that very morning.† A move changes only the name. Signing and moving both use the spelling of a potter who's
   already there. Remove acts only after a confirmation.†
 - *Only tested:* A signed morning reads back as it was made, and stays until it's removed. Remove
-  takes out the morning that you chose. Full storage and damage do what's said above, and no tab
+  takes out the morning that you chose. A reload or another tab goes to the signed noon, and of two
+  endings that are signed at once, one stays. Full storage and damage do what's said above, and no tab
   shows the book during a morning.
 
 **A lasting habit runs the same way in most of that potter's families, and nobody else's count.**

@@ -18,6 +18,7 @@ claim never uses Storage.set except [
   draft.keep,
   last_look.keep,
   ledger.sign,
+  ledger.withdraw_if_second,
   ledger.move,
   ledger.remove,
 ]

@@ -53,7 +53,22 @@ fn replace_morning(seen: Morning?, next: Morning?) -> ignorable Bool {
 
 pub fn open_stall(length: Length) {
   start_visit()
-  replace_morning(none, Morning.deal(length, u32.wrap(Random.below(1 << 32))))
+  replace_morning(none, ledger.book.deal_another(length, u32.wrap(Random.below(1 << 32))))
+}
+
+live signed_ending = if @today is some(morning) { ledger.book.ending_of(morning) } else { none }
+
+// A morning that's in the book is over, and ended as it did there. Its own save may be behind, if
+// storage was full, so this saves it again.
+task follow_book {
+  restart on @today, @signed_ending
+
+  if @signed_ending is none or (@signed_ending == @today and not @saved.has_failed) { return }
+
+  ledger.read_again()
+  signed = @signed_ending else return
+  if signed != @today { follow_other_tab() }
+  replace_morning(@today, signed)
 }
 
 pub action ask_to_start_over() {

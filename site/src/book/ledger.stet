@@ -14,6 +14,7 @@ const prefix = "book/"
 data Saved { id: Text, text: Text }
 
 var saved = read_saved()
+var last_signed_here: Text? = none
 live other_tabs = storage.watch(prefix, on.outside_change: read_again())
 
 pub live book = book_from(@saved)
@@ -61,7 +62,24 @@ pub fn sign(morning: Morning, typed: Str) {
   claim before keep(entry) { entry.morning == morning }
 
   read_again()
-  keep(@book.signed(morning, read_name(typed), Clock.now()))
+  signed = @book.signed(morning, read_name(typed), Clock.now())
+  keep(signed)
+  @last_signed_here = signed.id
+}
+
+// Tabs have no lock, so two can each sign an ending of one morning before they hear of the other's.
+// The one that came second then takes its own back.
+task give_way {
+  restart on @book
+
+  withdraw_if_second()
+}
+
+fn withdraw_if_second() {
+  if @last_signed_here is some(id) and @book.was_signed_second(id) {
+    _ = Storage.set(:local, prefix + id, none)
+    read_again()
+  }
 }
 
 // A morning that another tab has removed stays removed.

@@ -1,12 +1,15 @@
 // A morning goes into the book once, even if it's played to more than one ending.
 import json
 import test_tabs { BrowserTab, css, open_tab, wait }
-import ../helpers { make_copy, open_morning, saved_text, take_a_look, wheel }
+import ../helpers { drawn_vase, make_copy, open_morning, saved_text, take_a_look, wheel }
 import ../rules/clay { lump }
 import ../rules/morning { Morning }
 import ../rules/samples { entry_of }
 import ../rules/vase { Vase }
-import ./steps { key_of, saved_entries, saved_names, sign_as, signer, turn_to }
+import ./steps {
+  key_of, move_morning, open_noon, open_with, remove_morning, saved_entries, saved_names, sign_as,
+  signer, turn_to,
+}
 
 with test_tabs
 
@@ -107,4 +110,52 @@ test "of two endings that are signed before either tab hears of the other, one s
 
   // In one browser, an entry that either tab has taken out is gone for both.
   expect saved_entries(first).count(entry => saved_entries(second).has(entry)) == 1
+}
+
+test "a signed noon opens even if its own save is still behind, and there's no room to mend it" {
+  tab = open_morning(morning_after(11))
+  tab.set_storage_full(true)
+  signed = entry_of("Ann", 1, morning_after(12))
+  tab.store(:local, key_of(signed), json.encode(signed), is_heard: false)
+  tab.reload()
+  expect signer(tab) == "Ann"
+}
+
+test "a noon that was signed after storage was full is still there once it has left the book" {
+  tab = open_morning(morning_after(11))
+  take_a_look(tab)
+  sign_unsaved_noon(tab)
+  tab.click("Open the book")
+  turn_to(tab, "Ann")
+  remove_morning(tab, 1)
+  tab.reload()
+  sign_as(tab, "Bo")
+  expect saved_names(tab) == ["Bo"] and saved_mornings(tab) == [morning_after(12)]
+}
+
+test "a morning that an older page signed twice keeps both endings, and each opens as it was" {
+  entries = [entry_of("Ann", 1, morning_after(12)), entry_of("Ann", 2, other_ending())]
+  today = entries[each(0, 1)]
+  tab = open_with(entries, today.morning)
+  expect tab.stored(:local, "morning") == saved_text(today.morning) and signer(tab) == "Ann"
+  tab.click("Open the book")
+  expect tab.count(css(".damage")) == 0
+  turn_to(tab, "Ann")
+  for (number, height) in [(1, 3500), (2, 2000)] {
+    open_noon(tab, number)
+    expect drawn_vase(tab, "#shelf-krater li:nth-child(4) .body").height == height
+    tab.click("The potter's page")
+  }
+
+  move_morning(tab, 2, "Bo")
+  expect saved_names(tab).sorted() == ["Ann", "Bo"]
+}
+
+test "a tab that hasn't heard that an ending has left the book doesn't bring it back" {
+  removed = entry_of("Ann", 1, morning_after(12))
+  tab = open_with([removed], removed.morning)
+  tab.store(:local, key_of(removed), none, is_heard: false)
+  tab.store(:local, "morning", saved_text(other_ending()))
+  expect tab.stored(:local, "morning") == saved_text(other_ending())
+  expect tab.is_visible("Sign the book")
 }

@@ -7,6 +7,7 @@ import ./lasting { Finding, findings_of, going, is_due }
 import ./measures { Measure }
 import ./morning { Family, Morning }
 import ./names { Name, is_same_potter }
+import ./queue { Length }
 import ./refusal { Refusal }
 import ./vase { Vase }
 
@@ -34,16 +35,54 @@ pub data Entry { key id: Text, name: Name, signed_at: Moment, morning: Morning }
 pub Entry is Json { is_saved = true }
 
 pub type Book { pub readonly entries: List<Entry> }
-  // No morning is in the book twice.
+  // No ending is in the book twice. Older pages could sign several of one morning, and those stay.
   claim every later in 0..@entries.size {
     every earlier in 0..later { @entries[earlier].morning != @entries[later].morning }
+  }
+  claim every one in @entries {
+    every other in @entries { one.id != other.id or one == other }
   }
 
 pub fn Book.new() -> Book { Book { entries: [] } }
 
 pub fn Book.entry(self, id: Str) -> Entry? { @entries.first_where(entry => entry.id == id) }
 
-// Takes in an entry that has been saved, unless its morning is already here.
+// The ending that a morning was signed with. If there are several, its own comes first.
+pub fn Book.ending_of(self, morning: Morning) -> Morning? {
+  claim match result {
+    some(ending) => ending.is_same_morning(morning) and @entries.any(it => it.morning == ending)
+    none => every entry in @entries { not entry.morning.is_same_morning(morning) }
+  }
+
+  if @entries.any(entry => entry.morning == morning) { return morning }
+  @entries.first_where(entry => entry.morning.is_same_morning(morning))?.morning
+}
+
+// Deals a morning that can't be taken for one that's in the book.
+pub fn Book.deal_another(self, length: Length, seed: u32) -> Morning {
+  claim @ending_of(result) is none
+
+  var morning = Morning.deal(length, seed)
+  while @ending_of(morning) is not none { morning = Morning.deal(length, morning.seed +% 1) }
+  morning
+}
+
+// Whether another ending of this entry's morning was signed before it. Ids settle a tie.
+pub fn Book.was_signed_second(self, id: Str) -> Bool {
+  // Taking such an entry out leaves its morning in the book.
+  claim if result {
+    @entry(id) is some(second)
+      and @entries.any(other => other.id != id and other.morning.is_same_morning(second.morning))
+  }
+
+  own = @entry(id) else return false
+  @entries.any(other => {
+    other.morning.is_same_morning(own.morning)
+      and (other.signed_at.ms(), other.id[..]) < (own.signed_at.ms(), own.id[..])
+  })
+}
+
+// Takes in an entry that has been saved, unless it's already here.
 pub fn Book.include(edit self, entry: Entry) {
   claim @entries == if old @entry(entry.id) is none { old @entries + [entry] } else { old @entries }
 
@@ -65,18 +104,21 @@ fn Book.spelling_of(self, name: Name) -> Name {
 pub fn Book.signed(self, morning: Morning, name: Name, now: Moment) -> Entry {
   require morning.is_over()
 
-  claim succeeds == (@entry(id_of(morning)) is none and @entries.size < 100)
+  claim succeeds
+    == (@ending_of(morning) is none and @entry(id_of(morning)) is none and @entries.size < 100)
   claim if succeeds {
     result.morning == morning and result.signed_at == now and result.name == @spelling_of(name)
   }
 
   // Saving it can't replace another entry, or repeat its morning with any ending.
   claim if succeeds {
-    every other in @entries { other.id != result.id and not other.morning.is_same_morning(morning) }
+    every other in @entries {
+      other.id != result.id and not other.morning.is_same_morning(morning)
+    }
   }
 
   id = id_of(morning)
-  if @entry(id) is not none { fail Refusal.already_signed }
+  if @ending_of(morning) is not none or @entry(id) is not none { fail Refusal.already_signed }
   if @entries.size >= capacity { fail Refusal.full }
   Entry { id, name: @spelling_of(name), signed_at: now, morning }
 }

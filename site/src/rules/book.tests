@@ -15,7 +15,14 @@ test "a morning is signed once, in the potter's first spelling" {
   expect book.entries == [first]
   expect book.signed(first.morning, "ash", first.signed_at) fails Refusal.already_signed
   expect book.signed(short_morning(2, taller), "KILN", first.signed_at).name == "Kiln"
-  expect book.signed(short_morning(1, steady), "ASH", first.signed_at).name == "ASH"
+  expect book.signed(short_morning(1, steady), "ASH", first.signed_at) fails Refusal.already_signed
+  expect book.signed(full_morning(1, steady), "ASH", first.signed_at).name == "ASH"
+}
+
+test "a new morning passes over the seeds that are in the book" {
+  book = book_of([1, 2].map(day => entry_of("Kiln", day, short_morning(u32(day), taller))))
+  expect book.deal_another(:short, each(1, 2, 3)) == Morning.deal(:short, 3)
+  expect book.deal_another(:full, 1) == Morning.deal(:full, 1)
 }
 
 test "the hundredth morning is the last" {
