@@ -1,9 +1,10 @@
 // The clay on the wheel is for the vase that was shown, even when the morning's saves are lost.
+import json
 import test_tabs { BrowserTab, css, wait }
-import ./helpers { clay_in, drawn_vase, make_copy, open_morning, saved_text, take_a_look }
+import ./helpers { clay_in, drawn_vase, make_copy, open_morning, saved_text, take_a_look, wheel }
 import ./rules/clay { lump }
 import ./rules/morning { Morning }
-import ./rules/vase { cylinder }
+import ./rules/vase { Vase, cylinder }
 
 with test_tabs
 
@@ -39,4 +40,57 @@ test "after a reload has gone back a customer, I missed it brings a whole look a
   expect drawn_vase(tab, ".stand .body") == morning_after(4).copies[1]
   wait(0.1s)
   expect clay_in(tab) == lump and tab.is_disabled("Hand it over")
+}
+
+// The ways that one morning might have gone: how far, with which copies, and who was sent away.
+fn histories() -> List<Morning> {
+  var found = List<Morning>()
+  for radius in [500, 600] {
+    for missed_at in [none, some(2), some(4)] {
+      var morning = morning_after(0)
+      for turn in 0..=5 {
+        if missed_at == turn { expect morning.send_away() }
+        if turn >= 4 { found.push(morning) }
+        _ = morning.hand_over(turn, cylinder(2000 + turn, radius))
+      }
+    }
+  }
+
+  found
+}
+
+// Who is at the stall, and with which vase.
+fn request_in(morning: Morning) -> (Size, Vase) {
+  (morning.arrival_at(morning.turn()), morning.shown_at(morning.turn()))
+}
+
+test "however else the morning goes, a look and its clay count only for that customer and vase" {
+  set_time_limit(180s)
+  lost = each(histories())
+  tab = open_morning(lost)
+  take_a_look(tab)
+  tab.press("right")
+  clay = clay_in(tab)
+  for other in histories().filter(it => request_in(it) != request_in(lost)) {
+    tab.store(:local, "morning", saved_text(other))
+    expect tab.is_visible("Ready to look?")
+  }
+
+  reload_at(tab, saved_text(lost))
+  expect tab.is_visible(wheel) and clay_in(tab) == clay
+}
+
+type Leftover = look | clay
+
+test "a look or clay that an older page saved for a lost visit counts for nobody else" {
+  set_time_limit(120s)
+  tab = open_morning(morning_after(4))
+  clay = json.encode(cylinder(3000, 900))
+  (look_turn, clay_turn) = if each(Leftover.all) == :look { (5, 4) } else { (4, 5) }
+  tab.store(:local, "last_look", `{"visit":{"seed":0,"turn":` + "{look_turn}}}")
+  tab.store(:local, "draft", `{"draft":{"seed":0,"turn":` + "{clay_turn},\"clay\":{clay}}}")
+  if tab.is_enabled("Undo") { tab.click("Undo") }
+  tab.click("I missed it")
+  if each(false, true) { tab.reload() }
+  expect take_a_look(tab) == morning_after(4).copies[1] and clay_in(tab) == lump
 }
