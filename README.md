@@ -108,7 +108,9 @@ of one, and are marked †.
 
 - *Only tested:* The clay comes after three seconds in which the vase could be seen, however they
   were interrupted, and the bar agrees with the time that's left. After that, no reload or other tab
-  shows the vase during that visit. No tab's look changes another's saved clay or copies.
+  shows the vase during that visit. No tab's look changes another's saved clay or copies. A saved
+  look or clay counts only for the customer and the vase that it was for, even if the morning has
+  gone back to an earlier save. It's matched to them by a checksum of the morning so far.
 
 **The same lineage never appears twice in a row.**
 

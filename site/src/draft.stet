@@ -4,8 +4,9 @@ import json { Json }
 import storage
 import ./rules/morning { Morning }
 import ./rules/vase { Vase }
+import ./rules/visit { Visit, visit_in }
 
-data Draft { seed: u32, visit: Int, clay: Vase }
+data Draft { seed: u32, visit: Int, morning_id: Text? = none, clay: Vase }
 Draft is Json { visit as "turn" }
 
 data Saved { draft: Draft? = none }
@@ -15,13 +16,15 @@ Saved is Json
 live saved = storage.slot("draft", Saved {}, shows_notice: false)
 
 pub fn keep(morning: Morning, clay: Vase) {
-  @saved.set(Saved { draft: Draft { seed: morning.seed, visit: morning.visit(), clay } })
+  Visit { seed, number, morning_id } = visit_in(morning)
+  @saved.set(Saved { draft: Draft { seed, visit: number, morning_id, clay } })
 }
 
 // The clay that was being shaped for the customer who's now at the stall.
-pub fn left_in(morning: Morning) -> Vase? {
+pub fn left_in(morning: Morning, is_older_save: Bool) -> Vase? {
   draft = try @saved.value.draft
-  if draft.seed == morning.seed and draft.visit == morning.visit() { draft.clay } else { none }
+  visit = Visit { seed: draft.seed, number: draft.visit, morning_id: draft.morning_id }
+  if visit.is_at_stall(morning, is_older_save) { draft.clay } else { none }
 }
 
 pub fn read_again() { @saved.read_again() }

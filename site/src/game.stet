@@ -22,7 +22,8 @@ pub type Phase =
   | shaping
   | thanking
 
-data Saved { morning: Morning? = none }
+// An older page saves no is_older_save, and no id with its look or its clay.
+data Saved { morning: Morning? = none, is_older_save: Bool = true }
 Saved is Json
 
 live saved = storage.slot("morning", Saved {}, on.outside_change: follow_other_tab())
@@ -46,7 +47,7 @@ pub fn read_again() { @saved.read_again() }
 fn replace_morning(seen: Morning?, next: Morning?) -> ignorable Bool {
   @saved.change(it => {
     if it.morning != seen { return false }
-    it.morning = next
+    it = Saved { morning: next, is_older_save: false }
     true
   })
 }
@@ -156,8 +157,9 @@ fn end_look() {
 
 // There's no clay until the look is over. An older page saved its clay, but not its look.
 fn clay_for(morning: Morning) -> Vase? {
-  if draft.left_in(morning) is some(left) { return left }
-  if last_look.was_given_in(morning) { lump } else { none }
+  is_older_save = @saved.value.is_older_save
+  if draft.left_in(morning, is_older_save) is some(left) { return left }
+  if last_look.was_given_in(morning, is_older_save) { lump } else { none }
 }
 
 live saved_clay = if @today is some(morning) { clay_for(morning) } else { none }

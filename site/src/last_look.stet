@@ -3,9 +3,7 @@
 import json { Json }
 import storage
 import ./rules/morning { Morning }
-
-data Visit { seed: u32, number: Int }
-Visit is Json { number as "turn" }
+import ./rules/visit { Visit, visit_in }
 
 data Saved { visit: Visit? = none }
 Saved is Json
@@ -13,11 +11,11 @@ Saved is Json
 // The morning's own save tells the player if there's no room.
 live saved = storage.slot("last_look", Saved {}, shows_notice: false)
 
-fn visit_in(morning: Morning) -> Visit { Visit { seed: morning.seed, number: morning.visit() } }
-
 pub fn keep(morning: Morning) { @saved.set(Saved { visit: visit_in(morning) }) }
 
 // Whether the customer who's now at the stall has given their look.
-pub fn was_given_in(morning: Morning) -> Bool { @saved.value.visit == visit_in(morning) }
+pub fn was_given_in(morning: Morning, is_older_save: Bool) -> Bool {
+  @saved.value.visit is some(visit) and visit.is_at_stall(morning, is_older_save)
+}
 
 pub fn read_again() { @saved.read_again() }
