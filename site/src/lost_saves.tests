@@ -1,6 +1,6 @@
 // The clay on the wheel is for the vase that was shown, even when the morning's saves are lost.
 import json
-import test_tabs { BrowserTab, css, wait }
+import test_tabs { BrowserTab, css, open_tab, wait }
 import ./helpers { clay_in, drawn_vase, make_copy, open_morning, saved_text, take_a_look, wheel }
 import ./rules/clay { lump }
 import ./rules/morning { Morning }
@@ -93,4 +93,15 @@ test "a look or clay that an older page saved for a lost visit counts for nobody
   tab.click("I missed it")
   if each(false, true) { tab.reload() }
   expect take_a_look(tab) == morning_after(4).copies[1] and clay_in(tab) == lump
+}
+
+test "I missed it still works when a tab that's ahead, and unsaved, has saved its own look" {
+  tab = open_morning(morning_after(4))
+  take_a_look(tab)
+  ahead = open_tab("/", browser: "distant")
+  ahead.store(:local, "morning", saved_text(morning_after(5)))
+  take_a_look(ahead)
+  tab.store(:local, "last_look", ahead.stored(:local, "last_look"))
+  tab.click("I missed it")
+  expect tab.is_visible("Ready to look?")
 }
