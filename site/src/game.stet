@@ -198,7 +198,9 @@ pub action hand_over() {
 pub fn send_away() {
   seen = @today else return
   catch_up()
-  clay = if @has_own_clay { some(potter.shape) } else { @saved_clay }
+
+  // If a tab that's ahead has saved over this visit's look, there's only the clay that's here.
+  clay = if @has_own_clay { potter.shape } else { @saved_clay else potter.shape }
   if @today != seen or clay != lump { return }
 
   var morning = seen
