@@ -89,12 +89,16 @@ pub fn Book.include(edit self, entry: Entry) {
   if @entry(entry.id) is none { @entries.push(entry) }
 }
 
-// A potter who's in the book keeps the spelling that they have there.
+// A potter who's in the book has the spelling of their earliest morning.
 fn Book.spelling_of(self, name: Name) -> Name {
-  claim if @entries.any(entry => is_same_potter(entry.name, name)) {
-    @entries.any(entry => is_same_potter(entry.name, name) and entry.name == result)
-  } else {
+  spec theirs = @entries.filter(entry => is_same_potter(entry.name, name))
+
+  claim if theirs.is_empty() {
     result == name
+  } else {
+    any first in theirs {
+      first.name == result and every other in theirs { first.signed_at.ms() <= other.signed_at.ms() }
+    }
   }
 
   @entries.first_where(entry => is_same_potter(entry.name, name))?.name else name
