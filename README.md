@@ -43,9 +43,12 @@ served, with each vase in the glaze that you saw. A missed look isn't shown or c
 ## The stall's book
 
 **Sign the book** at noon, and this browser keeps the morning under your name. A name has 1 to 20
-characters once its ends are trimmed. Names that differ only in case are one potter, whose first
-spelling stays. A morning is signed once, and after that, starting another asks nothing. It then has
-the ending that was signed: a reload or a tab that's behind goes to that noon, and can't add another.
+characters once its ends are trimmed. Names that differ only in case are one potter, who goes under
+the spelling of their earliest morning. I, i, İ and ı count as one letter, and other accents tell
+potters apart. That holds for signing, for moving, and for mornings that are already in the book.
+
+A morning is signed once, and after that, starting another asks nothing. It then has the ending that
+was signed: a reload or a tab that's behind goes to that noon, and can't add another.
 
 The book opens from noon, and from the first screen after a warning. No tab shows it while a morning
 is under way. Its front has each potter's vase, which is the average of all their families' last
@@ -73,6 +76,7 @@ signing says why and the morning stays unsigned. A damaged morning is left out, 
   mornings, and 792 of 1,000 full ones.
 - **Chance alone still names a lasting habit now and then.** Of 1,000 such players, 39 had one after
   three short mornings and 21 after ten. With full mornings, 79 had one after three and 9 after ten.
+- **"Sıla" and "Sila" are one potter,** since the page can't know a name's language.
 - **Saves may not outlast a killed browser,** which can lose its last minute of copies, clay,
   looks and changes to the book.
 - **With storage full, a reload goes back to the last save.** The copies since then are lost, and a

@@ -90,7 +90,7 @@ pub fn Book.include(edit self, entry: Entry) {
 }
 
 // A potter who's in the book has the spelling of their earliest morning.
-fn Book.spelling_of(self, name: Name) -> Name {
+pub fn Book.spelling_of(self, name: Name) -> Name {
   spec theirs = @entries.filter(entry => is_same_potter(entry.name, name))
 
   claim if theirs.is_empty() {
@@ -101,7 +101,7 @@ fn Book.spelling_of(self, name: Name) -> Name {
     }
   }
 
-  @entries.first_where(entry => is_same_potter(entry.name, name))?.name else name
+  @potter(name)?.name else name
 }
 
 // The entry to save, for a morning that's being signed.

@@ -13,9 +13,24 @@ pub fn read_name(typed: Str) -> Name {
   Name.of(trimmed) else fail Refusal.long_name
 }
 
-// Names that differ only in case are one potter.
-pub fn is_same_potter(one: Str, other: Str) -> Bool {
-  unicode.name_key(one) == unicode.name_key(other)
+pub fn is_same_potter(one: Str, other: Str) -> Bool { key_of(one) == key_of(other) }
+
+const dot_above = '\u{307}'
+
+// What tells one potter from another. Case doesn't, and since a name's language isn't known, nor
+// does the dot on an I.
+fn key_of(name: Str) -> Text {
+  var key = "", is_on_i = false
+  for character in unicode.nfd(unicode.name_key(name)).chars {
+    if unicode.mark_category(character) is none { is_on_i = character is 'i' | 'ı' }
+    match character {
+      'ı' => key.push('i')
+      _ if character == dot_above and is_on_i => {}
+      else => key.push_char(character)
+    }
+  }
+
+  key
 }
 
 test "a name has 1 to 20 characters once it's trimmed" {
