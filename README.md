@@ -43,9 +43,16 @@ served, with each vase in the glaze that you saw. A missed look isn't shown or c
 ## The stall's book
 
 **Sign the book** at noon, and this browser keeps the morning under your name. A name has 1 to 20
-characters once its ends are trimmed. Names that differ only in case are one potter, who goes under
-the spelling of their earliest morning. I, i, İ and ı count as one letter, and other accents tell
-potters apart. That holds for signing, for moving, and for mornings that are already in the book.
+characters once its ends are trimmed, and is refused as blank if they're all spaces or zero-width.
+Names that differ only in case are one potter, who goes under the spelling of their earliest morning.
+In comparing names:
+
+- I, i, İ and ı count as one letter. Other accents tell potters apart.
+- Straight and curly apostrophes (' ‘ ’) are alike, and any run of spaces is one space.
+- Zero-width spaces and joiners (U+200B to U+200D, U+2060 and U+FEFF) are ignored.
+
+That holds for signing, for moving, and for mornings that are already in the book. One that an older
+page signed with a blank name stays, under a blank tag, and can be moved.
 
 A morning is signed once, and after that, starting another asks nothing. It then has the ending that
 was signed: a reload or a tab that's behind goes to that noon, and can't add another.
@@ -77,6 +84,8 @@ signing says why and the morning stays unsigned. A damaged morning is left out, 
 - **Chance alone still names a lasting habit now and then.** Of 1,000 such players, 39 had one after
   three short mornings and 21 after ten. With full mornings, 79 had one after three and 9 after ten.
 - **"Sıla" and "Sila" are one potter,** since the page can't know a name's language.
+- **Other look-alikes stay apart,** such as a Latin O and a Cyrillic one, or a backtick and an
+  apostrophe.
 - **Saves may not outlast a killed browser,** which can lose its last minute of copies, clay,
   looks and changes to the book.
 - **With storage full, a reload goes back to the last save.** The copies since then are lost, and a

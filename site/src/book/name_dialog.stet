@@ -2,6 +2,7 @@
 import text_search
 import widgets/combobox
 import widgets/dialog
+import ../rules/names { is_blank }
 import ../rules/refusal { Refusal }
 import ./ledger
 
@@ -16,7 +17,7 @@ pub view NameDialog(
   var typed = ""
   live earlier = ledger.potters
     .map(potter => Text(potter.name))
-    .filter(name => text_search.contains(name, @typed.trim()))
+    .filter(name => not is_blank(name) and text_search.contains(name, @typed.trim()))
 
   <dialog.Dialog class="naming" aria-labelledby="naming-title" on.close={on.close()}>
     <form on.submit={on.answer(@typed)}>
