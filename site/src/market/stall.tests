@@ -63,3 +63,48 @@ test "Redo is within the panel's padding in a small window" {
   take_a_look(tab)
   expect is_within_padding(tab, "Redo")
 }
+
+// These lie on both sides of each size at which the layout changes.
+const widths = [320, 390, 455, 567, 568, 652, 700, 760, 860, 861, 1280]
+const heights = [200, 300, 400, 520, 521, 800]
+
+test "in any window, each control is inside the panel and the words read as sentences" {
+  set_time_limit(180s)
+  tab = open_stall(1280, 800)
+  take_a_look(tab)
+  tab.click("Fingertip")
+  (across, words) = (each(widths), tab.texts(css(".speech"))[0].words().list().size)
+  for down in heights {
+    tab.resize(across, down)
+    (stall, panel) = (tab.bounding_box(css(".stall")), tab.bounding_box(css(".panel")))
+    expect stall.width <= F64(across) and not tab.overflows_horizontally(css("html, .speech"))
+    expect encloses(stall, panel) and not panel.overlaps(tab.bounding_box(css("header")))
+    expect encloses(stall, tab.bounding_box("Start over"))
+    for control in panel_controls {
+      expect encloses(panel, tab.bounding_box(control)) and is_within_padding(tab, control)
+    }
+
+    expect not tab.overflows_horizontally(css(".panel button"))
+    bubble = tab.bounding_box(css("blockquote"))
+    expect encloses(tab.bounding_box(css(".visitor")), bubble)
+    expect not bubble.overlaps(tab.bounding_box(wheel)) and not bubble.overlaps(panel)
+
+    // A line is at least 18 pixels high, and has two words or more on average.
+    expect tab.bounding_box(css(".speech")).height <= 19.0 * F64(words / 2)
+  }
+}
+
+test "in any window, the whole stand is in view as a look begins or goes on, at the clay's scale" {
+  set_time_limit(180s)
+  (across, down) = (each(320, 567, 568, 1280), each(200, 300, 521))
+  tab = open_stall(across, down)
+  for buttons in [["Show me"].list(), ["Start over", "Cancel"].list()] {
+    for button in buttons { tab.click(button) }
+    expect tab.count(css(".stand .body")) == 1
+    expect encloses(window_of(across, down), tab.bounding_box(css(".stand")))
+  }
+
+  stand = tab.bounding_box(css(".stand"))
+  wait(3s)
+  expect (tab.bounding_box(wheel).width - stand.width).abs() < 0.1
+}
