@@ -32,6 +32,9 @@ are. They come back later that morning, never as the very next customer, and giv
 look at the same vase. You can do that once a morning. If the stall can't fit them in, as with the
 last customer, they say so, and nothing changes.
 
+The stall fits any window from 320 pixels wide, with scrolling up and down at most. A low window
+scrolls to the vase when its cloth comes off.
+
 ## What happens at noon
 
 You learn that many of the vases were your own copies, come back as originals. Shelves show each

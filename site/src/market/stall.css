@@ -28,9 +28,10 @@ header button { justify-self: end; width: auto; padding-block: 0.5rem; font-size
 .progress { margin: 0; font-size: 0.9rem }
 .progress b { margin-inline-end: 0.5rem; color: #ffd977; font-size: 1.1rem }
 
-/* The wheel's pointer sums need its drawing to fill its box, so the box keeps the frame's shape. */
+/* The wheel's pointer sums need its drawing to fill its box, so the box keeps the frame's shape.
+   It's never taller than the window. */
 .stage { grid-area: stage; container-type: size; display: grid; place-items: end center; margin-block: 2.5rem -0.6rem; z-index: 1 }
-.stage > div { width: min(100cqw, 76cqh) }
+.stage > div { width: min(100cqw, 76cqh, 72dvh) }
 
 .finished { display: block; width: 100%; overflow: visible }
 .sold { animation: leave 0.7s 0.8s ease-in forwards }
@@ -66,6 +67,10 @@ header button { justify-self: end; width: auto; padding-block: 0.5rem; font-size
   .stall { --room-for-keys: 0rem }
 }
 
+@media (max-width: 860px) {
+  .panel { padding-inline: 0.75rem }
+}
+
 @media (max-height: 520px) {
   .stall { grid-template-rows: auto minmax(0, 1fr) 1.3rem }
   .stage { margin-top: 0 }
@@ -73,7 +78,8 @@ header button { justify-self: end; width: auto; padding-block: 0.5rem; font-size
   .roomy-only { display: none }
 }
 
-@media (max-aspect-ratio: 5/4) {
+/* The stall is stacked on an upright screen, and wherever there's no room for three columns. */
+@media (max-aspect-ratio: 5/4), (width < 35.5rem) {
   .stall {
     grid-template: "header" auto "visitor" auto "stage" minmax(0, 1fr) "counter" calc(15rem + var(--room-for-keys)) / minmax(0, 1fr);
     min-height: calc(38rem + var(--room-for-keys));

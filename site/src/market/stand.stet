@@ -13,7 +13,15 @@ const folds = "M 84 -380 Q 92 -160 112 4 L 92 11 Q 92 -180 84 -380 M 30 -330 Q 4
 
 // While it's covered, the vase is none, and isn't in the page at all.
 pub view Stand(vase: Vase?, glaze: Glaze) {
+  // A low window may have been scrolled to a button that's far from the vase.
+  task come_into_view {
+    run while vase is not none
+
+    Window.scroll_to("stand")
+  }
+
   <svg
+    id="stand"
     class="stand"
     viewBox={frame}
     role="img"

@@ -27,6 +27,10 @@
   .tools svg { width: 1.2rem }
 }
 
-@media (max-aspect-ratio: 5/4) {
+@media (35.5rem <= width <= 860px) and (min-aspect-ratio: 5/4) {
+  .fixes button { gap: 0.2rem }
+}
+
+@media (max-aspect-ratio: 5/4), (width < 35.5rem) {
   .tools button { flex-direction: row }
 }

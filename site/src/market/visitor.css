@@ -28,14 +28,14 @@ blockquote::after { content: ""; position: absolute; inset: auto auto -0.45rem 4
 }
 
 /* Beside the stage in a narrow window, the customer has only a strip. */
-@media (max-width: 860px) and (min-aspect-ratio: 5/4) {
+@media (35.5rem <= width <= 860px) and (min-aspect-ratio: 5/4) {
   .visitor { padding-inline: 0.4rem }
   blockquote { padding: 0.5rem 0.6rem }
   .speech { font-size: 0.92rem; line-height: 1.25 }
 }
 
-/* On an upright screen, the customer is a cameo above the stage. */
-@media (max-aspect-ratio: 5/4) {
+/* Where the stall is stacked, the customer is a cameo above the stage. */
+@media (max-aspect-ratio: 5/4), (width < 35.5rem) {
   .visitor { flex-direction: row-reverse; align-items: center; justify-self: center; width: min(36rem, 100%); min-height: 5.5rem; margin-top: 2rem; padding-inline: 0.6rem }
   .figure { flex: none; width: 5rem; height: 5rem; border: 3px solid var(--paper); border-radius: 50%; background: var(--rule); overflow: hidden }
   blockquote { flex: 1 }
