@@ -6,7 +6,7 @@ import ./ideal { ideal_of }
 import ./lasting { Finding, findings_of, going, is_due }
 import ./measures { Measure }
 import ./morning { Family, Morning }
-import ./names { Name, is_same_potter }
+import ./names { Name, is_same_potter, potter_key }
 import ./queue { Length }
 import ./refusal { Refusal }
 import ./vase { Vase }
@@ -97,7 +97,8 @@ pub fn Book.spelling_of(self, name: Name) -> Name {
     result == name
   } else {
     any first in theirs {
-      first.name == result and every other in theirs { first.signed_at.ms() <= other.signed_at.ms() }
+      first.name == result
+        and every other in theirs { first.signed_at.ms() <= other.signed_at.ms() }
     }
   }
 
@@ -149,17 +150,18 @@ pub fn Book.potter(self, name: Str) -> Potter? {
   claim (result is none) == theirs.is_empty()
   claim if result is some(potter) { is_permutation(potter.entries, theirs) }
 
+  wanted = potter_key(name)
   entries = @entries
-    .filter(entry => is_same_potter(entry.name, name))
+    .filter(entry => potter_key(entry.name) == wanted)
     .sorted_by(entry => -entry.signed_at.ms())
   Potter { name: (try entries.last()).name, entries }
 }
 
 // Each potter once, in no particular order.
 pub fn Book.potters(self) -> List<Potter> {
-  var potters = List<Potter>()
+  var potters = List<Potter>(), listed = Set<Text>()
   for entry in @entries {
-    if potters.any(potter => is_same_potter(potter.name, entry.name)) { continue }
+    if not listed.add(potter_key(entry.name)) { continue }
     potters.push(@potter(entry.name) else panic("whoever signed an entry is a potter"))
   }
 

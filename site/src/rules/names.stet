@@ -14,8 +14,8 @@ pub fn read_name(typed: Str) -> Name {
   Name.of(trimmed) else fail Refusal.long_name
 }
 
-pub fn is_blank(name: Str) -> Bool { key_of(name).is_empty() }
-pub fn is_same_potter(one: Str, other: Str) -> Bool { key_of(one) == key_of(other) }
+pub fn is_blank(name: Str) -> Bool { potter_key(name).is_empty() }
+pub fn is_same_potter(one: Str, other: Str) -> Bool { potter_key(one) == potter_key(other) }
 
 const dot_above = '\u{307}'
 
@@ -24,7 +24,7 @@ const zero_width = ['\u{200b}', '\u{200c}', '\u{200d}', '\u{2060}', '\u{feff}']
 
 // What tells one potter from another. That leaves out case, the kind of apostrophe or space, and
 // whatever has no width. A name's language isn't known, so it leaves out the dot on an I too.
-fn key_of(name: Str) -> Text {
+pub fn potter_key(name: Str) -> Text {
   var key = "", is_on_i = false
   for character in unicode.nfd(unicode.name_key(name)).chars {
     if zero_width.has(character) or (character == dot_above and is_on_i) { continue }
