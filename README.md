@@ -90,15 +90,22 @@ signing says why and the morning stays unsigned. A damaged morning is left out, 
 - **Other look-alikes stay apart,** such as a Latin O and a Cyrillic one, or a backtick and an
   apostrophe.
 - **Saves may not outlast a killed browser,** which can lose its last minute of copies, clay,
-  looks and changes to the book.
+  looks and changes to the book. So a morning that it said was signed can come back unsigned.
 - **With storage full, a reload goes back to the last save.** The copies since then are lost, and a
   miss is forgotten, so a second customer can be sent away.
 - **A tab that has been open since before I missed it was added needs a reload.** If it hands over
   a copy after a miss, the copy can go to the wrong family, and the miss is forgotten.
+- **A look or clay that an older page saved is known only by its visit's number.** It counts until
+  this page next saves the morning, and not after that, so a tab that's still on the older page
+  needs a reload.
 - **Tabs have no lock on the book.** If two change the same morning within a few milliseconds, the
   later save wins. If they sign different endings of it, the later tab takes its own back as soon as
   it hears of the other. Neither touches another morning.
 - **A morning that an older page signed twice stays in the book twice,** until you remove one.
+- **On a phone, the notice that a save failed covers Show me,** until it's dismissed.
+- **With forced colors, the look has no bar** to show the time left. In a very low window, the bar
+  is below what's in view.
+- **A name has no limit on its accents,** and hundreds of them draw over other potters.
 
 ## Its rules
 
@@ -106,9 +113,8 @@ A *lineage* is an antique and the copies that descend from it. One that has come
 
 **The proofs cover the game's rules, and hardly any of the page around them.** It's only tested
 that the page gives the rules the right values, draws and words their answers truly, and doesn't
-crash or hang. So is all that saving, reloads and other tabs do, where Limits has the exceptions and
-REVIEWS.md the known bugs. The two proofs about the page itself rest on Stet's experimental model
-of one, and are marked †.
+crash or hang. So is all that saving, reloads and other tabs do, where Limits has the exceptions.
+The two proofs about the page itself rest on Stet's experimental model of one, and are marked †.
 
 **Every returning vase is exactly your previous copy.**
 
@@ -165,15 +171,15 @@ of one, and are marked †.
 
 **A signed morning is in the book exactly once, as it was made, until you remove it.**
 
-- *Proved:* A morning is known by its seed and its length, which no way of playing it changes, and a
-  new one is never dealt that the book has. The book accepts a signature exactly when it has fewer
-  than 100 mornings, and has neither this one, with any ending, nor its checksum. What's sent to be
-  saved is that very morning.† A move changes only the name. Signing and moving both use the spelling of a potter who's
-  already there. Remove acts only after a confirmation.†
+- *Proved:* A morning is known by its seed and its length, which no way of playing it changes. A new
+  deal is never one that the book has. The book accepts a signature exactly when it has fewer than
+  100 mornings, and has neither this one, with any ending, nor its checksum. What's sent to be saved
+  is that very morning.† A move changes only the name. Signing and moving both use the spelling of
+  the potter's earliest morning. Remove acts only after a confirmation.†
 - *Only tested:* A signed morning reads back as it was made, and stays until it's removed. Remove
   takes out the morning that you chose. A reload or another tab goes to the signed noon, and of two
-  endings that are signed at once, one stays. Full storage and damage do what's said above, and no tab
-  shows the book during a morning.
+  endings that are signed at once, one stays. Full storage and damage do what's said above, and no
+  tab shows the book during a morning.
 
 **A lasting habit runs the same way in most of that potter's families, and nobody else's count.**
 
@@ -202,6 +208,11 @@ of one, and are marked †.
   leaves the height alone, and the clay beyond the tool's reach.
 - *Only tested:* Turning a drag or a key into a pull, and the rest of the shaping.
 
+**The stall fits any window from 320 pixels wide.**
+
+- *Only tested,* in windows from 320 by 200 to 1280 by 800: Each control is inside its panel, the
+  customer's words read as sentences, and the whole vase is in view for its look.
+
 ## Where the brief was silent
 
 - A short morning has three families, each copied three times, and a full one has five, each copied
@@ -220,6 +231,8 @@ of one, and are marked †.
   that tab. If two are shaping at once, the clay that was touched last is the one that's kept.
 - A saved morning that's damaged, badly spaced or has fewer than two families leads to the first
   screen. The game never saves one like that.
+- If a morning has been played to two endings and one is signed, that one replaces the other at the
+  stall. Once it has been removed from the book, the morning can be signed again.
 - A character in a name is what you'd see as one, so an accented letter or an emoji counts once.
 - A potter's mornings are numbered from the first that was signed, and dated in the reader's time
   zone. Moving one to its own potter in another case changes nothing.
