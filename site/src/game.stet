@@ -22,7 +22,7 @@ pub type Phase =
   | shaping
   | thanking
 
-// An older page saves no is_older_save, and no id with its look or its clay.
+// Older pages, whose looks and clay have no id, save just the morning.
 data Saved { morning: Morning? = none, is_older_save: Bool = true }
 Saved is Json
 

@@ -94,7 +94,8 @@ test "wherever a tab has got to in a signed morning, it ends at that noon and ad
   if news == :found_on_reload { tab.reload() }
   try_to_sign_again(tab, "Bo")
   expect saved_entries(tab) == [signed] and signer(tab) == "Ann"
-  expect tab.stored(:local, "morning") == saved_text(signed.morning)
+  expect tab.stored(:local, "morning")
+    == json.fill(`{"morning":?,"is_older_save":false}`, signed.morning)
 }
 
 test "of two endings that are signed before either tab hears of the other, one stays" {
