@@ -28,7 +28,9 @@ pub view Pages() {
   if bookmark.entry is some(entry) {
     <Report key={entry.id} morning={entry.morning} entry={entry}>
       view caption() {
-        "From the book · " <bdi>{ledger.book.spelling_of(entry.name)}</bdi> " · {locale.moment_date(entry.signed_at)}"
+        "From the book · "
+        <bdi>{ledger.book.spelling_of(entry.name)}</bdi>
+        " · {locale.moment_date(entry.signed_at)}"
       }
       <button class="primary" on.click={bookmark.open_potter(entry.name)}>
         "Back to the book"

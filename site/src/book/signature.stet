@@ -12,7 +12,9 @@ pub view Signature(morning: Morning, entry: Entry?) {
   <div class="signature" id="signature" tabindex="-1">
     match entry {
       some(signed) => <p>
-        "Signed by " <bdi>{ledger.book.spelling_of(signed.name)}</bdi> " on {locale.moment_date(signed.signed_at)}"
+        "Signed by "
+        <bdi>{ledger.book.spelling_of(signed.name)}</bdi>
+        " on {locale.moment_date(signed.signed_at)}"
       </p>
       none => <Offer morning={morning}/>
     }
