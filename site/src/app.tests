@@ -1,17 +1,15 @@
 import json
 import test_tabs { BrowserTab, css, open_tab, wait }
-import ./helpers { drawn_vase, encloses, make_copy, open_saved, saved_text, take_a_look, windows }
+import ./helpers {
+  drawn_vase, encloses, make_copy, open_morning, open_saved, saved_text, take_a_look, windows,
+}
 import ./market/customers { Customer }
 import ./rules/antiques { Antique }
 import ./rules/clay { lump }
 import ./rules/morning { Morning }
+import ./rules/samples { morning_after, small_morning }
 
 with test_tabs
-
-// The first customer's pear comes back with the fourth, and the second's moon jar with the fifth.
-fn open_small_morning() -> BrowserTab {
-  open_saved(`{"morning":{"seed":0,"lineages":["pear","moon","drum","pear","moon"],"copies":[]}}`)
-}
 
 fn progress(tab: BrowserTab) -> Text { tab.texts(css(".progress")).join("") }
 
@@ -23,7 +21,7 @@ test "a morning is as long as was chosen" {
 }
 
 test "a vase is in the page for three seconds, and neither before nor after" {
-  tab = open_small_morning()
+  tab = open_morning(small_morning())
   expect tab.count(css(".stage .body")) == 0
   tab.click("Show me")
   wait(2.8s)
@@ -34,7 +32,7 @@ test "a vase is in the page for three seconds, and neither before nor after" {
 }
 
 test "a copy comes back exactly as it left the wheel, even after a reload" {
-  tab = open_small_morning()
+  tab = open_morning(small_morning())
   take_a_look(tab)
   made = make_copy(tab, ["right", "up", "up", "left", "left", "shift+up"])
   for antique in [Antique.moon, Antique.drum] {
@@ -49,7 +47,7 @@ test "a copy comes back exactly as it left the wheel, even after a reload" {
 }
 
 test "a customer asks, says thanks, and makes way for the next" {
-  tab = open_small_morning()
+  tab = open_morning(small_morning())
   expect tab.texts(css(".speech"))
     == ["My sister has her eye on this one. Could you make one just like it?"]
   take_a_look(tab)
@@ -61,7 +59,7 @@ test "a customer asks, says thanks, and makes way for the next" {
 }
 
 test "starting over asks first, and cuts short a look that's under way" {
-  tab = open_small_morning()
+  tab = open_morning(small_morning())
   tab.click("Start over")
   tab.click("Cancel")
   tab.click("Show me")
@@ -73,7 +71,7 @@ test "starting over asks first, and cuts short a look that's under way" {
 }
 
 test "when two tabs work for one customer, the slower moves on to the next" {
-  first = open_small_morning()
+  first = open_morning(small_morning())
   second = open_tab("/")
   take_a_look(first)
   second.press("right")
@@ -83,7 +81,7 @@ test "when two tabs work for one customer, the slower moves on to the next" {
 }
 
 test "a copy isn't added to a new morning that this tab hasn't heard of yet" {
-  tab = open_small_morning()
+  tab = open_morning(small_morning())
   take_a_look(tab)
   other = saved_text(Morning(7, [:gourd, :plum, :drum, :gourd, :plum]))
   tab.store(:local, "morning", other, is_heard: false)
@@ -93,10 +91,9 @@ test "a copy isn't added to a new morning that this tab hasn't heard of yet" {
 }
 
 test "a copy that another tab has handed over is kept, even if this tab hasn't heard of it" {
-  tab = open_small_morning()
+  tab = open_morning(small_morning())
   take_a_look(tab)
-  var ahead = Morning(0, [:pear, :moon, :drum, :pear, :moon])
-  _ = ahead.hand_over(0, Antique.gourd.vase())
+  ahead = morning_after(1, small_morning(), made: Antique.gourd.vase())
   tab.store(:local, "morning", saved_text(ahead), is_heard: false)
   make_copy(tab, ["left"])
   expect tab.stored(:local, "morning") == saved_text(ahead)
@@ -113,7 +110,7 @@ test "a tab that slept on the first screen joins the morning that another has be
 }
 
 test "the question about starting over goes when another tab begins a new morning" {
-  first = open_small_morning()
+  first = open_morning(small_morning())
   first.click("Start over")
   second = open_tab("/")
   for button in ["Start over", "Clear it", "Open the stall"] { second.click(button) }
@@ -127,34 +124,30 @@ fn about_to(save: Save) -> (BrowserTab, Text) {
   match save {
     :open => (open_tab("/"), "Open the stall")
     :hand_over => {
-      tab = open_small_morning()
+      tab = open_morning(small_morning())
       take_a_look(tab)
       tab.press("left")
       (tab, "Hand it over")
     }
     :clear => {
-      tab = open_small_morning()
+      tab = open_morning(small_morning())
       tab.click("Start over")
       (tab, "Clear it")
     }
     :clear_at_noon => {
-      tab = open_saved(small_morning_after(5, 0))
+      tab = open_morning(morning_after(5, small_morning(), made: Antique.krater.vase()))
       tab.click("Start another morning")
       (tab, "Clear it")
     }
   }
 }
 
-fn small_morning_after(served: Int, seed: u32) -> Text {
-  var morning = Morning(seed, [:pear, :moon, :drum, :pear, :moon])
-  for turn in 0..served { _ = morning.hand_over(turn, Antique.krater.vase()) }
-  saved_text(morning)
-}
-
 test "nothing that a tab saves replaces a copy that it hasn't heard of" {
   set_time_limit(180s)
   (tab, button) = about_to(each(Save.all))
-  unheard = small_morning_after(each(1, 4), each(0, 7))
+  (served, seed) = (each(1, 4), u32(each(0, 7)))
+  unheard =
+    saved_text(morning_after(served, small_morning(seed: seed), made: Antique.krater.vase()))
   tab.store(:local, "morning", unheard, is_heard: false)
   tab.click(button)
   expect tab.stored(:local, "morning") == unheard
@@ -162,7 +155,7 @@ test "nothing that a tab saves replaces a copy that it hasn't heard of" {
 }
 
 test "the morning goes on when nothing more can be saved" {
-  tab = open_small_morning()
+  tab = open_morning(small_morning())
   tab.set_storage_full(true)
   for _ in 0..2 {
     take_a_look(tab)
@@ -175,7 +168,7 @@ test "the morning goes on when nothing more can be saved" {
 }
 
 test "a copy is kept if the page is reloaded during the thanks" {
-  tab = open_small_morning()
+  tab = open_morning(small_morning())
   take_a_look(tab)
   tab.press("left")
   tab.click("Hand it over")
@@ -185,7 +178,7 @@ test "a copy is kept if the page is reloaded during the thanks" {
 
 test "on any screen, the vase and the clay are at one scale, and the last button is in view" {
   (width, height) = each((1280, 800), (360, 640), (800, 370))
-  tab = open_small_morning()
+  tab = open_morning(small_morning())
   tab.resize(width, height)
   stand = tab.bounding_box(css(".stand"))
   take_a_look(tab)
@@ -196,7 +189,7 @@ test "on any screen, the vase and the clay are at one scale, and the last button
 }
 
 test "a customer's words can be read on a small phone that's on its side" {
-  tab = open_small_morning()
+  tab = open_morning(small_morning())
   tab.resize(568, 320)
   expect not tab.overflows_horizontally(css(".speech"))
 }
@@ -204,7 +197,7 @@ test "a customer's words can be read on a small phone that's on its side" {
 test "in a window of any size, the customer with the most to say is seen and can be read" {
   set_time_limit(120s)
   talker = Customer.all.max_by(customer => customer.request().size) else panic("there are some")
-  tab = open_saved(small_morning_after(0, u32(Int(talker))))
+  tab = open_morning(small_morning(seed: u32(Int(talker))))
   tab.set_reduced_motion(true)
   for (across, down) in windows {
     tab.resize(across, down)
@@ -217,7 +210,7 @@ test "in a window of any size, the customer with the most to say is seen and can
 
 test "random clicks, keys and reloads break nothing" {
   set_time_limit(120s)
-  open_small_morning().run_random_steps(60)
+  open_morning(small_morning()).run_random_steps(60)
 }
 
 test "a damaged save leads to the first screen" {

@@ -5,14 +5,14 @@ import ./helpers {
   clay_in, drag, drawn_vase, make_copy, open_morning, saved_text, take_a_look, wheel,
 }
 import ./rules/clay { lump }
-import ./rules/queue { Queue }
+import ./rules/morning { Morning }
+import ./rules/samples { morning_after, small_morning, three_pears }
 import ./rules/vase { Vase }
 
 with test_tabs
 
-// The pear comes with the first, fourth and seventh customers.
 fn at_the_first_pear() -> BrowserTab {
-  tab = open_morning(Morning(0, [:pear, :moon, :drum, :pear, :moon, :plum, :pear]))
+  tab = open_morning(three_pears())
   take_a_look(tab)
   tab
 }
@@ -192,15 +192,9 @@ test "a copy comes back even if it couldn't be saved" {
 
 test "neither the glaze nor the customer gives a returning vase away" {
   // The fourth customer brings back the pear in one morning, and a new vase in the other.
-  queues: List<Queue> = [
-    [:pear, :moon, :drum, :pear, :moon],
-    [:moon, :drum, :pear, :plum, :moon, :drum],
-  ]
-
-  looks = queues.map(lineages => {
-    var morning = Morning(0, lineages)
-    for turn in 0..3 { _ = morning.hand_over(turn, lump) }
-    tab = open_morning(morning)
+  mornings = [small_morning(), Morning(0, [:moon, :drum, :pear, :plum, :moon, :drum])]
+  looks = mornings.map(morning => {
+    tab = open_morning(morning_after(3, morning, made: lump))
     tab.click("Show me")
     look = (tab.attribute(css(".stand .body"), "fill"), tab.texts(css(".visitor")))
     tab.close()

@@ -8,11 +8,9 @@ import ./helpers {
 }
 import ./rules/antiques { Antique }
 import ./rules/clay { lump }
-import ./rules/morning { Morning }
+import ./rules/samples { small_morning }
 
 with test_tabs
-
-const small_morning = Morning(0, [:pear, :moon, :drum, :pear, :moon])
 
 fn has_vase(tab: BrowserTab) -> Bool { tab.count(css(".stand .body")) == 1 }
 
@@ -26,7 +24,7 @@ fn expect_look_of(tab: BrowserTab, time: Duration) {
 }
 
 test "a look waits while its tab is hidden" {
-  tab = open_morning(small_morning)
+  tab = open_morning(small_morning())
   tab.click("Show me")
   wait(0.5s)
   tab.hide()
@@ -36,7 +34,7 @@ test "a look waits while its tab is hidden" {
 }
 
 test "a look waits, with the vase covered, while the player thinks about starting over" {
-  tab = open_morning(small_morning)
+  tab = open_morning(small_morning())
   tab.click("Show me")
   wait(1s)
   tab.click("Start over")
@@ -48,7 +46,7 @@ test "a look waits, with the vase covered, while the player thinks about startin
 }
 
 test "if the stall is cleared during a look, the next morning's first look is whole" {
-  tab = open_morning(small_morning)
+  tab = open_morning(small_morning())
   tab.click("Show me")
   wait(1s)
   tab.click("Start over")
@@ -66,7 +64,7 @@ test "however a look is interrupted, the clay comes after three seconds of it, a
   set_time_limit(180s)
   var rng = random.new(each(0..6))
   var is_hidden = false, is_asked = false, left = 3s
-  tab = open_morning(small_morning)
+  tab = open_morning(small_morning())
   tab.set_frame_rate(25)
   tab.click("Show me")
   while left > 0s {
@@ -96,7 +94,7 @@ test "however a look is interrupted, the clay comes after three seconds of it, a
 }
 
 test "the bar burns down for a player who has asked for less motion too" {
-  tab = open_morning(small_morning)
+  tab = open_morning(small_morning())
   tab.set_frame_rate(25)
   tab.set_reduced_motion(true)
   tab.click("Show me")
@@ -105,7 +103,7 @@ test "the bar burns down for a player who has asked for less motion too" {
 }
 
 test "after a whole look, a reload opens on fresh clay, and the next customer gives a look" {
-  tab = open_morning(small_morning)
+  tab = open_morning(small_morning())
   take_a_look(tab)
   tab.reload()
   expect not tab.is_visible("Show me")
@@ -117,7 +115,7 @@ test "after a whole look, a reload opens on fresh clay, and the next customer gi
 }
 
 test "a look that's cut short by a reload or a closed tab is given again in full" {
-  var tab = open_morning(small_morning)
+  var tab = open_morning(small_morning())
   tab.click("Show me")
   wait(each(1s, 2.9s))
   if each(true, false) {
@@ -133,7 +131,7 @@ test "a look that's cut short by a reload or a closed tab is given again in full
 }
 
 test "of two tabs that wait at Show me, only one gives the look, and it keeps its clay" {
-  first = open_morning(small_morning)
+  first = open_morning(small_morning())
   second = open_tab("/")
   take_a_look(first)
   first.press("right")
@@ -147,7 +145,7 @@ test "of two tabs that wait at Show me, only one gives the look, and it keeps it
 type Place = at_show_me | hidden_in_look | asked_in_look | in_look
 
 fn tab_left(place: Place) -> BrowserTab {
-  tab = open_morning(small_morning)
+  tab = open_morning(small_morning())
   if place == :at_show_me { return tab }
 
   tab.click("Show me")
@@ -170,7 +168,7 @@ fn go_on_from(tab: BrowserTab, place: Place) {
 // A tab in a browser of its own, so that a test decides when the others hear of its saves.
 fn open_distant_tab() -> BrowserTab {
   tab = open_tab("/", browser: "distant")
-  tab.store(:local, "morning", saved_text(small_morning))
+  tab.store(:local, "morning", saved_text(small_morning()))
   tab
 }
 
@@ -223,8 +221,8 @@ test "a tab that slept through a whole visit takes nothing from a look that's st
 }
 
 test "two windows that look at once both go to the wheel when the first look is over" {
-  first = open_morning(small_morning)
-  second = open_morning(small_morning)
+  first = open_morning(small_morning())
+  second = open_morning(small_morning())
   lead = each(0s, 1s)
   first.click("Show me")
   wait(lead)
@@ -234,7 +232,7 @@ test "two windows that look at once both go to the wheel when the first look is 
 }
 
 test "clay that an older page saved still opens, and opening it saves nothing" {
-  tab = open_morning(small_morning)
+  tab = open_morning(small_morning())
   clay = Antique.gourd.vase()
   tab.store(
     :local,

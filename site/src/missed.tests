@@ -10,22 +10,12 @@ import ./market/customers { Customer }
 import ./rules/antiques { Antique }
 import ./rules/clay { lump }
 import ./rules/morning { Morning }
-import ./rules/samples { short_morning, taller }
+import ./rules/samples { morning_after, short_morning, taller, thistle_first, three_pears }
 import ./rules/vase { Vase, cylinder }
 
 with test_tabs
 
 const missed_it = "I missed it"
-
-// The customers arrive as Odile, Kwame, Mei, Anselm, Priya and so on.
-fn morning_after(served: Int) -> Morning {
-  var morning = Morning(0, [
-    :thistle, :pear, :moon, :krater, :decanter, :pear, :moon, :krater, :pear, :moon, :krater, :plum,
-  ])
-
-  for turn in 0..served { _ = morning.hand_over(turn, cylinder(2000 + turn, 500)) }
-  morning
-}
 
 fn text_of(tab: BrowserTab, selector: Str) -> Text { tab.texts(css(selector)).join("") }
 fn customer_in(tab: BrowserTab) -> Text { text_of(tab, ".visitor .eyebrow") }
@@ -84,7 +74,7 @@ fn expect_noon_of(tab: BrowserTab, visits: [Visit]) {
 }
 
 fn at_the_wheel(served: Int) -> BrowserTab {
-  tab = open_morning(morning_after(served))
+  tab = open_morning(morning_after(served, thistle_first()))
   look(tab)
   tab
 }
@@ -108,7 +98,7 @@ test "another customer steps up at the same time, with a whole look and fresh cl
 
 test "the customer comes back once, with the same vase and glaze, and noon counts it once" {
   set_time_limit(120s)
-  tab = open_morning(morning_after(0))
+  tab = open_morning(thistle_first())
   thistle = look(tab)
   tab.click(missed_it)
   visits = serve(tab, 12)
@@ -123,7 +113,7 @@ test "the customer comes back once, with the same vase and glaze, and noon count
 }
 
 test "the last customer but one comes back last, with the same copy of the player's" {
-  tab = open_morning(morning_after(10))
+  tab = open_morning(morning_after(10, thistle_first()))
   krater = look(tab)
   tab.click(missed_it)
   visits = serve(tab, 2)
@@ -132,7 +122,7 @@ test "the last customer but one comes back last, with the same copy of the playe
 }
 
 test "the button is only at the wheel, and works only on untouched clay, by keyboard too" {
-  tab = open_morning(morning_after(0))
+  tab = open_morning(thistle_first())
   expect not tab.is_visible(missed_it)
   tab.click("Show me")
   expect not tab.is_visible(missed_it)
@@ -187,7 +177,7 @@ test "the last customer can't come back, and is served as usual" {
   tab.click(missed_it)
   expect tab.has_text(css(".speech"), "I can't come back")
   expect clay_in(tab) == lump and not tab.is_visible("Show me") and not tab.is_disabled(missed_it)
-  expect tab.stored(:local, "morning") == saved_text(morning_after(11))
+  expect tab.stored(:local, "morning") == saved_text(morning_after(11, thistle_first()))
   make_copy(tab, ["left"])
   expect tab.is_visible("You've been copying yourself.")
 }
@@ -195,7 +185,7 @@ test "the last customer can't come back, and is served as usual" {
 test "the clay stays at the vase's scale when a customer says that they can't come back" {
   by_length = Customer.all.sorted_by(customer => customer.request().size)
   seed = u32(Int(by_length[each(0, 23)]))
-  tab = open_morning(Morning(seed, [:pear, :moon, :drum, :pear, :moon, :plum, :pear]))
+  tab = open_morning(three_pears(seed: seed))
   tab.resize(each(320, 360), 640)
   stand = tab.bounding_box(css(".stand"))
   look(tab)
@@ -205,7 +195,7 @@ test "the clay stays at the vase's scale when a customer says that they can't co
 }
 
 test "after a customer who can't come back, the next can still be sent away" {
-  tab = open_morning(Morning(0, [:pear, :moon, :drum, :pear, :moon, :plum, :pear]))
+  tab = open_morning(three_pears())
   look(tab)
   tab.click(missed_it)
   expect tab.has_text(css(".speech"), "I can't come back")
@@ -217,7 +207,7 @@ test "after a customer who can't come back, the next can still be sent away" {
 }
 
 test "a customer is sent away and comes back even if that couldn't be saved" {
-  tab = open_morning(morning_after(0))
+  tab = open_morning(thistle_first())
   tab.set_storage_full(true)
   look(tab)
   tab.click(missed_it)
@@ -226,7 +216,7 @@ test "a customer is sent away and comes back even if that couldn't be saved" {
 
 test "noon and the book show a morning as it was served, with the glazes that were seen" {
   set_time_limit(120s)
-  var morning = morning_after(0)
+  var morning = thistle_first()
   expect morning.send_away()
   tab = open_morning(morning)
   visits = serve(tab, 12)
@@ -244,9 +234,8 @@ test "noon and the book show a morning as it was served, with the glazes that we
 }
 
 test "the parade has room for the arrow to a vase that came back late" {
-  var morning = Morning(0, Antique.all.list() + [:gourd, :amphora])
-  for turn in 0..14 { _ = morning.hand_over(turn, lump) }
-  tab = open_morning(morning)
+  morning = Morning(0, Antique.all.list() + [:gourd, :amphora])
+  tab = open_morning(morning_after(14, morning, made: lump))
   top = tab.bounding_box(css(".parade svg")).y
   expect tab.bounding_boxes(css(".parade .arrow")).map(arrow => arrow.y >= top) == [true, true]
 }
@@ -323,7 +312,7 @@ test "a book that an older page signed opens whole" {
 
 test "a morning that an older page saved goes on with the same customer, who can be sent away" {
   tab = open_blank_tab()
-  tab.store(:local, "morning", "\{\"morning\":{old_text(morning_after(4))}}")
+  tab.store(:local, "morning", "\{\"morning\":{old_text(morning_after(4, thistle_first()))}}")
   has_looked = each(false, true)
   if has_looked {
     tab.store(:local, "last_look", `{"visit":{"seed":0,"turn":4}}`)

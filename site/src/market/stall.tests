@@ -2,7 +2,7 @@
 import test_tabs { BoundingBox, BrowserTab, css, wait }
 import ../helpers { clay_in, drag, encloses, open_morning, take_a_look, wheel }
 import ../rules/clay { lump }
-import ../rules/morning { Morning }
+import ../rules/samples { small_morning }
 import ./customers { Customer }
 
 with test_tabs
@@ -14,7 +14,7 @@ const panel_controls = [
 // The customer is the one who has the most to say.
 fn open_stall(across: Int, down: Int) -> BrowserTab {
   talker = Customer.all.max_by(customer => customer.request().size) else panic("there are some")
-  tab = open_morning(Morning(u32(Int(talker)), [:pear, :moon, :drum, :pear, :moon]))
+  tab = open_morning(small_morning(seed: u32(Int(talker))))
   tab.set_reduced_motion(true)
   tab.resize(across, down)
   tab

@@ -2,6 +2,7 @@ import test_tabs { BrowserTab, css, open_tab, role, wait }
 import ../helpers { drawn_vase, make_copy, open_morning, saved_text, take_a_look }
 import ../rules/antiques { Antique }
 import ../rules/queue { Length }
+import ../rules/samples { morning_after, small_morning, three_pears }
 import ../rules/vase { Vase, cylinder }
 
 with test_tabs
@@ -173,16 +174,13 @@ test "in a whole morning, the vases that noon calls the player's own really were
 }
 
 test "the smallest morning that's accepted has a whole noon" {
-  var morning = Morning(0, [:pear, :moon, :drum, :pear, :moon])
-  for turn in 0..5 { _ = morning.hand_over(turn, cylinder(3000, 500)) }
-
-  tab = open_morning(morning)
+  tab = open_morning(morning_after(5, small_morning(), made: cylinder(3000, 500)))
   expect tab.texts(css(".secret"))[0].starts_with("2 of the 5 vases")
   expect tab.texts(css(".trend")) == ["In your hands, the families drew 100% closer together."]
 }
 
 test "the trend runs to the last copies, even if one family is longer than another" {
-  var morning = Morning(0, [:pear, :moon, :drum, :pear, :moon, :plum, :pear])
+  var morning = three_pears()
   for turn in 0..6 { _ = morning.hand_over(turn, morning.shown_at(turn)) }
   _ = morning.hand_over(6, Antique.moon.vase())
 

@@ -1,18 +1,7 @@
 import json
 import ./ideal { generations_of, ideal_of, spread }
-import ./morning { Link }
+import ./samples { family_of }
 import ./vase { Height, Radius, Ring, Vase, cylinder }
-
-// The middle generation is extreme, to show that only the two ends count.
-fn family_of(original: Vase, last: Vase) -> Family {
-  middle = cylinder(4000, 1500)
-  links: List<Link> = [
-    Link { turn: 0, shown: original, made: middle },
-    Link { turn: 3, shown: middle, made: last },
-  ]
-
-  Family { antique: :moon, links }
-}
 
 fn height_drift(changes: [Int]) -> Drift {
   drift_of(

@@ -1,19 +1,10 @@
-import ./morning { Link }
+import ./samples { family_of }
 import ./vase { cylinder }
-
-fn family_of(original: Vase, middle: Vase, last: Vase) -> Family {
-  links: List<Link> = [
-    Link { turn: 0, shown: original, made: middle },
-    Link { turn: 3, shown: middle, made: last },
-  ]
-
-  Family { antique: :moon, links }
-}
 
 test "the ideal is the average of the last copies alone" {
   families = [
-    family_of(lump, lump, cylinder(2000, 300)),
-    family_of(lump, lump, cylinder(3000, 900)),
+    family_of(lump, cylinder(2000, 300), middle: lump),
+    family_of(lump, cylinder(3000, 900), middle: lump),
   ]
   expect ideal_of(families) == cylinder(2500, 600)
   expect generations_of(families).map(vases => vases.map(vase => Int(vase.height)))

@@ -1,13 +1,4 @@
-import ./vase { cylinder }
-
-// Each turn's copy can be told by its height.
-fn copy_for(turn: Int) -> Vase { cylinder(2000 + turn, 500) }
-
-fn played(lineages: Queue) -> Morning {
-  var morning = Morning(0, lineages)
-  for turn in 0..lineages.size { _ = morning.hand_over(turn, copy_for(turn)) }
-  morning
-}
+import ./samples { copy_for, morning_after }
 
 test "a customer shows the antique, or else the latest copy, even after a save" (
   length: Length,
@@ -38,7 +29,7 @@ test "a customer is served once, in turn, and nobody after noon" {
 }
 
 test "copies are sorted into families and strays" {
-  morning = played([:pear, :drum, :moon, :pear, :plum, :moon, :pear])
+  morning = morning_after(7, Morning(0, [:pear, :drum, :moon, :pear, :plum, :moon, :pear]))
   [pears, moons] = morning.families() else panic("there are two families")
   expect pears.vases() == [Antique.pear.vase(), copy_for(0), copy_for(3), copy_for(6)]
   expect moons.vases() == [Antique.moon.vase(), copy_for(2), copy_for(5)]

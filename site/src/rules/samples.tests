@@ -1,10 +1,46 @@
-// Finished mornings for the book's tests.
+// The mornings, families and entries that tests share.
 import time
 import ./antiques { Antique }
 import ./book { Entry, id_of }
-import ./morning { Morning }
+import ./morning { Family, Link, Morning }
 import ./names { Name }
-import ./vase { Vase }
+import ./vase { Vase, cylinder }
+
+// The first customer's pear comes back with the fourth, and the second's moon jar with the fifth.
+pub fn small_morning(seed: u32 = 0) -> Morning {
+  Morning(seed, [:pear, :moon, :drum, :pear, :moon])
+}
+
+// The pear comes with the first, fourth and seventh customers.
+pub fn three_pears(seed: u32 = 0) -> Morning {
+  Morning(seed, [:pear, :moon, :drum, :pear, :moon, :plum, :pear])
+}
+
+// With seed 0, the customers arrive as Odile, Kwame, Mei, Anselm, Priya and so on.
+pub fn thistle_first(seed: u32 = 0) -> Morning {
+  Morning(seed, [
+    :thistle, :pear, :moon, :krater, :decanter, :pear, :moon, :krater, :pear, :moon, :krater, :plum,
+  ])
+}
+
+// Each turn's copy can be told by its height.
+pub fn copy_for(turn: Int) -> Vase { cylinder(2000 + turn, 500) }
+
+// Plays on until this many customers have been served, each with `made` or else their turn's copy.
+pub fn morning_after(served: Int, take morning: Morning, made: Vase? = none) -> Morning {
+  for turn in morning.turn()..served { _ = morning.hand_over(turn, made else copy_for(turn)) }
+  morning
+}
+
+// Unless it's given, the middle generation is extreme, to show that only the two ends count.
+pub fn family_of(original: Vase, last: Vase, middle: Vase = cylinder(4000, 1500)) -> Family {
+  links: List<Link> = [
+    Link { turn: 0, shown: original, made: middle },
+    Link { turn: 3, shown: middle, made: last },
+  ]
+
+  Family { antique: :moon, links }
+}
 
 pub const taller = 200
 pub const steady = 0
@@ -13,8 +49,8 @@ pub const shorter = -200
 const returning: List<Antique> = [:pear, :moon, :krater, :trumpet, :plum]
 const strays: List<Antique> = [:drum, :gourd, :thistle, :bottle]
 
-// A short morning for three changes, or a full one for five. Each family's last copy is its antique
-// with that change in height, and every other copy is perfect.
+// A finished morning, which is short for three changes, or full for five. Each family's last copy
+// is its antique with that change in height, and every other copy is perfect.
 pub fn morning_of(seed: u32, changes: [Int]) -> Morning {
   families = returning[..changes.size]
   rounds = if changes.size == 3 { 3 } else { 4 }
