@@ -1,7 +1,8 @@
 import json
 import test_tabs { BrowserTab, css, open_tab, wait }
 import ./helpers {
-  drawn_vase, encloses, make_copy, open_morning, open_saved, saved_text, take_a_look, windows,
+  drawn_vase, encloses, make_copy, open_morning, open_saved, progress, saved_text, take_a_look,
+  windows,
 }
 import ./market/customers { Customer }
 import ./rules/antiques { Antique }
@@ -10,8 +11,6 @@ import ./rules/morning { Morning }
 import ./rules/samples { morning_after, small_morning }
 
 with test_tabs
-
-fn progress(tab: BrowserTab) -> Text { tab.texts(css(".progress")).join("") }
 
 test "a morning is as long as was chosen" {
   tab = open_tab("/")
@@ -36,14 +35,14 @@ test "a copy comes back exactly as it left the wheel, even after a reload" {
   take_a_look(tab)
   made = make_copy(tab, ["right", "up", "up", "left", "left", "shift+up"])
   for antique in [Antique.moon, Antique.drum] {
-    expect take_a_look(tab) == antique.vase()
+    expect take_a_look(tab).vase == antique.vase()
     expect drawn_vase(tab, ".wheel .body") == lump and tab.is_disabled("Undo")
     make_copy(tab, ["left"])
   }
 
   tab.reload()
   expect progress(tab) == "10:24 Customer 4 of 5"
-  expect take_a_look(tab) == made
+  expect take_a_look(tab).vase == made
 }
 
 test "a customer asks, says thanks, and makes way for the next" {
@@ -77,7 +76,7 @@ test "when two tabs work for one customer, the slower moves on to the next" {
   second.press("right")
   make_copy(first, ["left"])
   expect progress(second) == "8:48 Customer 2 of 5"
-  expect take_a_look(second) == Antique.moon.vase()
+  expect take_a_look(second).vase == Antique.moon.vase()
 }
 
 test "a copy isn't added to a new morning that this tab hasn't heard of yet" {
@@ -87,7 +86,7 @@ test "a copy isn't added to a new morning that this tab hasn't heard of yet" {
   tab.store(:local, "morning", other, is_heard: false)
   make_copy(tab, ["left"])
   expect tab.stored(:local, "morning") == other
-  expect take_a_look(tab) == Antique.gourd.vase()
+  expect take_a_look(tab).vase == Antique.gourd.vase()
 }
 
 test "a copy that another tab has handed over is kept, even if this tab hasn't heard of it" {
@@ -97,7 +96,7 @@ test "a copy that another tab has handed over is kept, even if this tab hasn't h
   tab.store(:local, "morning", saved_text(ahead), is_heard: false)
   make_copy(tab, ["left"])
   expect tab.stored(:local, "morning") == saved_text(ahead)
-  expect take_a_look(tab) == Antique.moon.vase()
+  expect take_a_look(tab).vase == Antique.moon.vase()
 }
 
 test "a tab that slept on the first screen joins the morning that another has begun" {

@@ -2,7 +2,7 @@
 import test_tabs { BrowserTab, css, open_tab, wait }
 import ./drawing/pot { Glaze }
 import ./helpers {
-  clay_in, drag, drawn_vase, make_copy, open_morning, saved_text, take_a_look, wheel,
+  at_the_wheel, clay_in, drag, drawn_vase, make_copy, open_morning, saved_text, take_a_look, wheel,
 }
 import ./rules/clay { lump }
 import ./rules/morning { Morning }
@@ -10,12 +10,6 @@ import ./rules/samples { morning_after, small_morning, three_pears }
 import ./rules/vase { Vase }
 
 with test_tabs
-
-fn at_the_first_pear() -> BrowserTab {
-  tab = open_morning(three_pears())
-  take_a_look(tab)
-  tab
-}
 
 fn serve_two(tab: BrowserTab) {
   for _ in 0..2 {
@@ -28,7 +22,7 @@ fn serve_two(tab: BrowserTab) {
 // Serves the two customers in between, and returns what the next one shows.
 fn next_pear(tab: BrowserTab) -> Vase {
   serve_two(tab)
-  take_a_look(tab)
+  take_a_look(tab).vase
 }
 
 fn hand_over_and_see_again(tab: BrowserTab) -> Vase {
@@ -51,7 +45,7 @@ fn pull_bump(tab: BrowserTab) -> ignorable Vase {
 
 test "copies that were made by pointer come back in turn, and end up on their shelf" {
   set_time_limit(120s)
-  tab = at_the_first_pear()
+  tab = at_the_wheel(three_pears())
   reshape(tab, (-66.0, -200.0), (-31.0, -200.0))
   pull_bump(tab)
   first = reshape(tab, (0.0, -322.0), (0.0, -359.0))
@@ -64,7 +58,7 @@ test "copies that were made by pointer come back in turn, and end up on their sh
   tab.click("Show me")
   expect drawn_vase(tab, ".stand .body") == second
   tab.reload()
-  expect take_a_look(tab) == second
+  expect take_a_look(tab).vase == second
 
   tab.finger_down(wheel, 66.0, -145.0)
   tab.finger_move(wheel, 113.0, -145.0)
@@ -75,7 +69,7 @@ test "copies that were made by pointer come back in turn, and end up on their sh
 }
 
 test "a smoothed copy comes back smoothed" {
-  tab = at_the_first_pear()
+  tab = at_the_wheel(three_pears())
   rough = pull_bump(tab)
   tab.click("Smooth")
   smoothed = clay_in(tab)
@@ -84,7 +78,7 @@ test "a smoothed copy comes back smoothed" {
 }
 
 test "a copy comes back without the steps that were undone" {
-  tab = at_the_first_pear()
+  tab = at_the_wheel(three_pears())
   kept = pull_bump(tab)
   reshape(tab, (66.0, -250.0), (20.0, -250.0))
   tab.click("Smooth")
@@ -95,7 +89,7 @@ test "a copy comes back without the steps that were undone" {
 }
 
 test "clay that's all undone can't be handed over, and once it's redone it comes back" {
-  tab = at_the_first_pear()
+  tab = at_the_wheel(three_pears())
   made = pull_bump(tab)
   tab.click("Undo")
   expect clay_in(tab) == lump and tab.is_disabled("Hand it over")
@@ -104,7 +98,7 @@ test "clay that's all undone can't be handed over, and once it's redone it comes
 }
 
 test "a copy that's handed over in the middle of a drag comes back as it was at that moment" {
-  tab = at_the_first_pear()
+  tab = at_the_wheel(three_pears())
   tab.point_at(wheel, 66.0, -100.0)
   tab.pointer_down()
   tab.point_at(wheel, 121.0, -100.0)
@@ -120,7 +114,7 @@ test "a copy that's handed over in the middle of a drag comes back as it was at 
 }
 
 test "a half-made copy outlasts a reload, with no second look, and comes back" {
-  tab = at_the_first_pear()
+  tab = at_the_wheel(three_pears())
   made = pull_bump(tab)
   tab.reload()
   expect not tab.is_visible("Show me")
@@ -131,7 +125,7 @@ type Work = pull | trace | knob | keys | smooth | undo | redo
 
 test "whatever was last done to the clay is there in the next tab to be opened" {
   set_time_limit(120s)
-  var tab = at_the_first_pear()
+  var tab = at_the_wheel(three_pears())
   for work in Work.all {
     match work {
       :pull => pull_bump(tab)
@@ -154,7 +148,7 @@ test "whatever was last done to the clay is there in the next tab to be opened" 
 }
 
 test "clay that was left on the wheel isn't offered to another customer, or in another morning" {
-  tab = at_the_first_pear()
+  tab = at_the_wheel(three_pears())
   make_copy(tab, ["left"])
   tab.reload()
   expect tab.is_visible("Show me")
@@ -165,7 +159,7 @@ test "clay that was left on the wheel isn't offered to another customer, or in a
 }
 
 test "either tab can clear the stall while there's work on the wheel" {
-  tab = at_the_first_pear()
+  tab = at_the_wheel(three_pears())
   tab.press("left")
   clearing = if each(false, true) { open_tab("/") } else { tab }
   for button in ["Start over", "Clear it"] { clearing.click(button) }
@@ -175,7 +169,7 @@ test "either tab can clear the stall while there's work on the wheel" {
 }
 
 test "a second tab that isn't touched leaves the first one's clay alone" {
-  first = at_the_first_pear()
+  first = at_the_wheel(three_pears())
   second = open_tab("/")
   made = pull_bump(first)
   expect clay_in(second) == made
@@ -184,7 +178,7 @@ test "a second tab that isn't touched leaves the first one's clay alone" {
 }
 
 test "a copy comes back even if it couldn't be saved" {
-  tab = at_the_first_pear()
+  tab = at_the_wheel(three_pears())
   tab.set_storage_full(true)
   made = pull_bump(tab)
   expect hand_over_and_see_again(tab) == made

@@ -1,5 +1,6 @@
+// The steps and readings that the page's tests share. The book's own are in book/steps.tests.
 import json
-import test_tabs { BoundingBox, BrowserTab, css, open_blank_tab, wait }
+import test_tabs { BoundingBox, BrowserTab, css, open_blank_tab, open_tab, wait }
 import ./rules/clay { lump }
 import ./rules/morning { Morning }
 import ./rules/vase { Vase }
@@ -21,15 +22,30 @@ pub fn drawn_vase(tab: BrowserTab, selector: Str) -> Vase {
 
 pub fn tenths(number: Str) -> Int { number.replace(".", "").to_int() else panic("not a number") }
 
+pub data Sight { vase: Vase, glaze: Text? }
+
+pub fn sight_of(tab: BrowserTab, place: Str) -> Sight {
+  Sight {
+    vase: drawn_vase(tab, "{place} .body"),
+    glaze: tab.attribute(css("{place} .body"), "fill"),
+  }
+}
+
+pub fn text_of(tab: BrowserTab, selector: Str) -> Text { tab.texts(css(selector)).join("") }
+pub fn progress(tab: BrowserTab) -> Text { text_of(tab, ".progress") }
+
 // A test has to run every frame of a look's bar, so most get by with fewer.
 const few_frames = 2
 
-// Looks at the customer's vase until it's covered again, and returns what was seen.
-pub fn take_a_look(tab: BrowserTab) -> ignorable Vase {
+// Looks at the customer's vase, which has to stay for three whole seconds, and returns what was
+// seen.
+pub fn take_a_look(tab: BrowserTab) -> ignorable Sight {
   tab.set_frame_rate(few_frames)
   tab.click("Show me")
-  seen = drawn_vase(tab, ".stand .body")
-  wait(3s)
+  seen = sight_of(tab, ".stand")
+  wait(2.9s)
+  expect sight_of(tab, ".stand") == seen
+  wait(0.1s)
   seen
 }
 
@@ -64,6 +80,21 @@ pub fn open_saved(saved: Str) -> BrowserTab {
 
 pub fn saved_text(morning: Morning) -> Text { "\{\"morning\":{json.encode(morning)}}" }
 pub fn open_morning(morning: Morning) -> BrowserTab { open_saved(saved_text(morning)) }
+
+// Opens this morning, or else deals a short one, and takes the next customer's look.
+pub fn at_the_wheel(saved: Morning?) -> BrowserTab {
+  tab = if saved is some(morning) { open_morning(morning) } else { open_tab("/") }
+  if saved is none { tab.click("Open the stall") }
+  take_a_look(tab)
+  tab
+}
+
+// A tab in a browser of its own, so that a test decides when the others hear of its saves.
+pub fn open_distant_tab(saved: Morning?) -> BrowserTab {
+  tab = open_tab("/", browser: "distant")
+  if saved is some(morning) { tab.store(:local, "morning", saved_text(morning)) }
+  tab
+}
 
 pub fn saves_of(tab: BrowserTab) -> List<(Text, Text?)> {
   tab.stored_keys(:local).sorted().map(key => (key, tab.stored(:local, key)))

@@ -3,7 +3,7 @@ import json
 import random
 import test_tabs { BrowserTab, css, open_tab, wait }
 import ./helpers {
-  clay_in, drawn_vase, make_copy, open_morning, pass_saves, saved_text, saves_of, take_a_look,
+  clay_in, drawn_vase, make_copy, open_distant_tab, open_morning, pass_saves, saves_of, take_a_look,
   wheel,
 }
 import ./rules/antiques { Antique }
@@ -111,7 +111,7 @@ test "after a whole look, a reload opens on fresh clay, and the next customer gi
   make_copy(tab, ["right"])
   expect tab.is_visible("Show me")
   tab.reload()
-  expect take_a_look(tab) == Antique.moon.vase()
+  expect take_a_look(tab).vase == Antique.moon.vase()
 }
 
 test "a look that's cut short by a reload or a closed tab is given again in full" {
@@ -165,17 +165,10 @@ fn go_on_from(tab: BrowserTab, place: Place) {
   }
 }
 
-// A tab in a browser of its own, so that a test decides when the others hear of its saves.
-fn open_distant_tab() -> BrowserTab {
-  tab = open_tab("/", browser: "distant")
-  tab.store(:local, "morning", saved_text(small_morning()))
-  tab
-}
-
 test "wherever a tab was left, awake or asleep, it goes to the wheel after another's look" {
   set_time_limit(180s)
   (place, is_heard) = (each(Place.all), each(true, false))
-  other = open_distant_tab()
+  other = open_distant_tab(small_morning())
   take_a_look(other)
   if each(false, true) { other.press("right") }
   tab = tab_left(place)
@@ -191,7 +184,7 @@ test "wherever a tab was left, awake or asleep, it goes to the wheel after anoth
 test "a tab that slept through a whole visit undoes none of the next one's look, clay or copies" {
   set_time_limit(120s)
   place = each(Place.all)
-  other = open_distant_tab()
+  other = open_distant_tab(small_morning())
   take_a_look(other)
   make_copy(other, ["left"])
   take_a_look(other)
@@ -208,7 +201,7 @@ test "a tab that slept through a whole visit undoes none of the next one's look,
 test "a tab that slept through a whole visit takes nothing from a look that's still to come" {
   set_time_limit(120s)
   place = each(Place.all)
-  other = open_distant_tab()
+  other = open_distant_tab(small_morning())
   take_a_look(other)
   make_copy(other, ["left"])
   tab = tab_left(place)

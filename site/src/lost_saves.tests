@@ -1,7 +1,9 @@
 // The clay on the wheel is for the vase that was shown, even when the morning's saves are lost.
 import json
-import test_tabs { BrowserTab, css, open_tab, wait }
-import ./helpers { clay_in, drawn_vase, make_copy, open_morning, saved_text, take_a_look, wheel }
+import test_tabs { BrowserTab, css, wait }
+import ./helpers {
+  clay_in, drawn_vase, make_copy, open_distant_tab, open_morning, saved_text, take_a_look, wheel,
+}
 import ./rules/clay { lump }
 import ./rules/morning { Morning }
 import ./rules/samples { morning_after }
@@ -88,14 +90,13 @@ test "a look or clay that an older page saved for a lost visit counts for nobody
   if tab.is_enabled("Undo") { tab.click("Undo") }
   tab.click("I missed it")
   if each(false, true) { tab.reload() }
-  expect take_a_look(tab) == morning_after(4, pear_first).copies[1] and clay_in(tab) == lump
+  expect take_a_look(tab).vase == morning_after(4, pear_first).copies[1] and clay_in(tab) == lump
 }
 
 test "I missed it still works when a tab that's ahead, and unsaved, has saved its own look" {
   tab = open_morning(morning_after(4, pear_first))
   take_a_look(tab)
-  ahead = open_tab("/", browser: "distant")
-  ahead.store(:local, "morning", saved_text(morning_after(5, pear_first)))
+  ahead = open_distant_tab(morning_after(5, pear_first))
   take_a_look(ahead)
   tab.store(:local, "last_look", ahead.stored(:local, "last_look"))
   tab.click("I missed it")

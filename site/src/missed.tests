@@ -3,8 +3,8 @@ import json
 import test_tabs { BoundingBox, BrowserTab, css, open_blank_tab, open_tab, wait }
 import ./book/steps { open_noon, potters_in, sign_as, turn_to }
 import ./helpers {
-  clay_in, drag, drawn_vase, encloses, make_copy, open_morning, pass_saves, saved_text, saves_of,
-  wheel, windows,
+  Sight, at_the_wheel, clay_in, drag, encloses, make_copy, open_distant_tab, open_morning,
+  pass_saves, progress, saved_text, saves_of, sight_of, take_a_look, text_of, wheel, windows,
 }
 import ./market/customers { Customer }
 import ./rules/antiques { Antique }
@@ -17,27 +17,8 @@ with test_tabs
 
 const missed_it = "I missed it"
 
-fn text_of(tab: BrowserTab, selector: Str) -> Text { tab.texts(css(selector)).join("") }
 fn customer_in(tab: BrowserTab) -> Text { text_of(tab, ".visitor .eyebrow") }
 fn is_back(tab: BrowserTab) -> Bool { tab.has_text(css(".speech"), "I'm back") }
-
-data Sight { vase: Vase, glaze: Text? }
-
-fn sight_of(tab: BrowserTab, place: Str) -> Sight {
-  Sight {
-    vase: drawn_vase(tab, "{place} .body"),
-    glaze: tab.attribute(css("{place} .body"), "fill"),
-  }
-}
-
-// Takes a look, which has to last three whole seconds.
-fn look(tab: BrowserTab) -> ignorable Sight {
-  tab.click("Show me")
-  wait(2.9s)
-  seen = sight_of(tab, ".stand")
-  wait(0.1s)
-  seen
-}
 
 data Visit { customer: Text, is_back: Bool, seen: Sight, made: Vase }
 
@@ -47,7 +28,7 @@ fn serve(tab: BrowserTab, count: Size) -> List<Visit> {
     Visit {
       customer: customer_in(tab),
       is_back: is_back(tab),
-      seen: look(tab),
+      seen: take_a_look(tab),
       made: make_copy(
         tab,
         List.filled(i / 4 + 1, ["left", "right", "shift+up", "shift+down"][i % 4]),
@@ -73,33 +54,27 @@ fn expect_noon_of(tab: BrowserTab, visits: [Visit]) {
   }
 }
 
-fn at_the_wheel(served: Int) -> BrowserTab {
-  tab = open_morning(morning_after(served, thistle_first()))
-  look(tab)
-  tab
-}
-
 fn expect_kwame_to_be_first(tab: BrowserTab) {
   expect customer_in(tab) == "Kwame" and tab.is_visible("Ready to look?")
-  expect text_of(tab, ".progress") == "8:00 Customer 1 of 12"
+  expect progress(tab) == "8:00 Customer 1 of 12"
 }
 
 test "another customer steps up at the same time, with a whole look and fresh clay" {
-  tab = at_the_wheel(0)
+  tab = at_the_wheel(thistle_first())
   if each(false, true) {
     for key in ["left", "ctrl+z"] { tab.press(key) }
   }
 
   tab.click(missed_it)
   expect_kwame_to_be_first(tab)
-  expect look(tab).vase == Antique.pear.vase()
+  expect take_a_look(tab).vase == Antique.pear.vase()
   expect clay_in(tab) == lump and tab.is_disabled("Redo") and not tab.is_visible(missed_it)
 }
 
 test "the customer comes back once, with the same vase and glaze, and noon counts it once" {
   set_time_limit(120s)
   tab = open_morning(thistle_first())
-  thistle = look(tab)
+  thistle = take_a_look(tab)
   tab.click(missed_it)
   visits = serve(tab, 12)
   [back] = visits.filter(visit => visit.is_back) else panic("just one customer comes back")
@@ -114,7 +89,7 @@ test "the customer comes back once, with the same vase and glaze, and noon count
 
 test "the last customer but one comes back last, with the same copy of the player's" {
   tab = open_morning(morning_after(10, thistle_first()))
-  krater = look(tab)
+  krater = take_a_look(tab)
   tab.click(missed_it)
   visits = serve(tab, 2)
   expect visits.map(visit => (visit.customer, visit.is_back)) == [("Idris", false), ("Greta", true)]
@@ -139,7 +114,7 @@ test "the button is only at the wheel, and works only on untouched clay, by keyb
 
 test "the button is in view on a phone, and fits the panel in a window of any size" {
   set_time_limit(120s)
-  tab = at_the_wheel(0)
+  tab = at_the_wheel(thistle_first())
   tab.resize(390, 800)
   screen = BoundingBox { x: 0.0, y: 0.0, width: 390.0, height: 800.0 }
   for part in [missed_it, wheel, "Hand it over"] { expect encloses(screen, tab.bounding_box(part)) }
@@ -151,29 +126,31 @@ test "the button is in view on a phone, and fits the panel in a window of any si
 }
 
 test "a double click doesn't start the next customer's look" {
-  tab = at_the_wheel(0)
+  tab = at_the_wheel(thistle_first())
   tab.resize(390, 800)
   tab.double_click(missed_it)
   expect_kwame_to_be_first(tab)
 }
 
 test "a reload keeps the new customer, the used chance and the return, until a new morning" {
-  tab = at_the_wheel(0)
+  tab = at_the_wheel(thistle_first())
   tab.click(missed_it)
   tab.reload()
   expect_kwame_to_be_first(tab)
   always(() => not tab.is_visible(missed_it), () => { _ = serve(tab, 2) })
   tab.reload()
-  expect customer_in(tab) == "Odile" and is_back(tab) and look(tab).vase == Antique.thistle.vase()
+  expect customer_in(tab) == "Odile"
+    and is_back(tab)
+    and take_a_look(tab).vase == Antique.thistle.vase()
   tab.reload()
   expect clay_in(tab) == lump and not tab.is_visible(missed_it)
   for button in ["Start over", "Clear it", "Open the stall"] { tab.click(button) }
-  look(tab)
+  take_a_look(tab)
   expect not tab.is_disabled(missed_it)
 }
 
 test "the last customer can't come back, and is served as usual" {
-  tab = at_the_wheel(11)
+  tab = at_the_wheel(morning_after(11, thistle_first()))
   tab.click(missed_it)
   expect tab.has_text(css(".speech"), "I can't come back")
   expect clay_in(tab) == lump and not tab.is_visible("Show me") and not tab.is_disabled(missed_it)
@@ -188,7 +165,7 @@ test "the clay stays at the vase's scale when a customer says that they can't co
   tab = open_morning(three_pears(seed: seed))
   tab.resize(each(320, 360), 640)
   stand = tab.bounding_box(css(".stand"))
-  look(tab)
+  take_a_look(tab)
   tab.click(missed_it)
   expect tab.has_text(css(".speech"), "I can't come back")
   expect (tab.bounding_box(wheel).width - stand.width).abs() < 0.1
@@ -196,12 +173,12 @@ test "the clay stays at the vase's scale when a customer says that they can't co
 
 test "after a customer who can't come back, the next can still be sent away" {
   tab = open_morning(three_pears())
-  look(tab)
+  take_a_look(tab)
   tab.click(missed_it)
   expect tab.has_text(css(".speech"), "I can't come back")
   make_copy(tab, ["left"])
   expect tab.has_text(css(".speech"), "mantelpiece")
-  look(tab)
+  take_a_look(tab)
   tab.click(missed_it)
   expect customer_in(tab) == "Mei"
 }
@@ -209,7 +186,7 @@ test "after a customer who can't come back, the next can still be sent away" {
 test "a customer is sent away and comes back even if that couldn't be saved" {
   tab = open_morning(thistle_first())
   tab.set_storage_full(true)
-  look(tab)
+  take_a_look(tab)
   tab.click(missed_it)
   expect serve(tab, 3).map(visit => visit.customer) == ["Kwame", "Mei", "Odile"]
 }
@@ -241,28 +218,21 @@ test "the parade has room for the arrow to a vase that came back late" {
 }
 
 test "another tab follows to the new customer, and has no second chance" {
-  first = at_the_wheel(0)
+  first = at_the_wheel(thistle_first())
   second = open_tab("/")
   first.click(missed_it)
   for tab in [first, second] { expect_kwame_to_be_first(tab) }
-  look(first)
+  take_a_look(first)
   expect clay_in(second) == lump and not second.is_visible(missed_it)
-}
-
-// A tab in a browser of its own, so that a test decides when the first hears of its saves.
-fn distant_twin(tab: BrowserTab) -> BrowserTab {
-  twin = open_tab("/", browser: "distant")
-  twin.set_frame_rate(2)
-  pass_saves(tab, twin, true)
-  twin
 }
 
 type Ending = miss | undo_and_miss | hand_over
 
 test "a tab that hasn't heard can't send a second customer away, or serve the one who left" {
   set_time_limit(120s)
-  tab = at_the_wheel(0)
-  other = distant_twin(tab)
+  tab = at_the_wheel(thistle_first())
+  other = open_distant_tab(none)
+  pass_saves(tab, other, true)
   other.click(missed_it)
   pass_saves(other, tab, false)
   ending = each(Ending.all)
@@ -275,12 +245,13 @@ test "a tab that hasn't heard can't send a second customer away, or serve the on
 
 test "a tab that hasn't heard of another's clay or copy catches up, and sends nobody away" {
   set_time_limit(120s)
-  tab = at_the_wheel(0)
-  other = distant_twin(tab)
+  tab = at_the_wheel(thistle_first())
+  other = open_distant_tab(none)
+  pass_saves(tab, other, true)
   other.press("left")
   if each(false, true) {
     make_copy(other, [])
-    look(other)
+    take_a_look(other)
   }
 
   pass_saves(other, tab, false)
@@ -319,8 +290,8 @@ test "a morning that an older page saved goes on with the same customer, who can
   }
 
   tab.visit("/")
-  if not has_looked { expect look(tab).vase == Antique.decanter.vase() }
-  expect customer_in(tab) == "Priya" and text_of(tab, ".progress") == "9:20 Customer 5 of 12"
+  if not has_looked { expect take_a_look(tab).vase == Antique.decanter.vase() }
+  expect customer_in(tab) == "Priya" and progress(tab) == "9:20 Customer 5 of 12"
   tab.click(missed_it)
   expect customer_in(tab) == "Tomas"
 }

@@ -1,5 +1,5 @@
 import test_tabs { css, open_tab }
-import ../helpers { drawn_vase, encloses, saved_text }
+import ../helpers { drawn_vase, encloses, open_distant_tab, saved_text }
 import ../rules/book { Entry }
 import ../rules/morning { Morning }
 import ../rules/samples { entry_of, full_morning, short_morning, steady, taller }
@@ -24,7 +24,7 @@ test "the book is offered once it holds a morning, and leads back to noon" {
 
 test "the first screen shows nothing from the book, and warns without telling the ending" {
   tab = open_with([kilns()], none)
-  plain = open_tab("/", browser: "new")
+  plain = open_distant_tab(none)
   expect tab.texts(css("main")) == ["{plain.texts(css("main"))[0]} Open the book"]
   expect tab.count(css(".pot")) == plain.count(css(".pot"))
   tab.click("Open the book")

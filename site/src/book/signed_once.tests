@@ -1,7 +1,9 @@
 // A morning goes into the book once, even if it's played to more than one ending.
 import json
 import test_tabs { BrowserTab, css, open_tab, wait }
-import ../helpers { drawn_vase, make_copy, open_morning, saved_text, take_a_look, wheel }
+import ../helpers {
+  drawn_vase, make_copy, open_distant_tab, open_morning, saved_text, take_a_look, wheel,
+}
 import ../rules/clay { lump }
 import ../rules/morning { Morning }
 import ../rules/samples { entry_of, morning_after, thistle_first }
@@ -94,8 +96,7 @@ test "wherever a tab has got to in a signed morning, it ends at that noon and ad
 
 test "of two endings that are signed before either tab hears of the other, one stays" {
   first = open_morning(tall_ending)
-  second = open_tab("/", browser: "distant")
-  second.store(:local, "morning", saved_text(other_ending()))
+  second = open_distant_tab(other_ending())
   sign_as(first, "Ann")
   wait(each(0ms, 2ms))
   sign_as(second, "Bo")

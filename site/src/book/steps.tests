@@ -1,6 +1,7 @@
+// The steps and readings that the book's tests share.
 import json
 import test_tabs { BrowserTab, css, open_blank_tab }
-import ../helpers { saved_text }
+import ../helpers { saved_text, text_of }
 import ../rules/book { Entry }
 import ../rules/morning { Morning }
 import ../rules/samples { entry_of }
@@ -48,7 +49,7 @@ pub fn open_book(entries: [Entry]) -> BrowserTab {
   tab
 }
 
-pub fn heading(tab: BrowserTab) -> Text { tab.texts(css("h1")).join("") }
+pub fn heading(tab: BrowserTab) -> Text { text_of(tab, "h1") }
 pub fn potters_in(tab: BrowserTab) -> List<Text> { tab.texts(css(".potter")) }
 pub fn turn_to(tab: BrowserTab, name: Str) { tab.click(css(".potter", showing: name)) }
 

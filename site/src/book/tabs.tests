@@ -2,7 +2,7 @@
 import json
 import random
 import test_tabs { BrowserTab, open_tab, wait }
-import ../helpers { saved_text }
+import ../helpers { open_distant_tab, saved_text }
 import ../rules/samples { short_morning, taller }
 import ./steps { key_of, name_field, saved_entries, turn_to }
 
@@ -54,7 +54,7 @@ test "when two tabs change the book at once, each signed morning is there once u
   set_time_limit(300s)
   var rng = random.new(each(1, 2))
   var lines = List<Line>()
-  tabs = [open_tab("/"), open_tab("/", browser: "other")]
+  tabs = [open_tab("/"), open_distant_tab(none)]
   for _ in 0..8 {
     var plans = List<(Change, u32, Text)>()
     for tab in tabs {

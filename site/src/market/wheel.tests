@@ -1,22 +1,15 @@
-import test_tabs { BrowserTab, css, open_blank_tab, open_tab }
-import ../helpers { clay_in, drag, drawn_vase, encloses, take_a_look, wheel, windows }
+import test_tabs { css, open_blank_tab }
+import ../helpers { at_the_wheel, clay_in, drag, drawn_vase, encloses, take_a_look, wheel, windows }
 import ../rules/clay { lump }
-import ../rules/vase { Vase, cylinder }
+import ../rules/vase { cylinder }
 
 with test_tabs
-
-fn at_the_wheel() -> BrowserTab {
-  tab = open_tab("/")
-  tab.click("Open the stall")
-  take_a_look(tab)
-  tab
-}
 
 // The pointer lands on a screen's pixels, which are about a millimeter wide.
 fn is_near(length: Int, millimeters: Int) -> Bool { (length - millimeters * 10).abs() <= 10 }
 
 test "either wall can be pulled, and the knob sets the height" {
-  tab = at_the_wheel()
+  tab = at_the_wheel(none)
   drag(tab, (66.0, -145.0), (120.0, -145.0))
   expect is_near(clay_in(tab).radii[12], 120)
   drag(tab, (-66.0, -290.0), (-30.0, -290.0))
@@ -26,7 +19,7 @@ test "either wall can be pulled, and the knob sets the height" {
 }
 
 test "the wall follows a trace" {
-  tab = at_the_wheel()
+  tab = at_the_wheel(none)
   tab.click("Trace")
   drag(tab, (-40.0, -290.0), (-140.0, 0.0))
   radii = clay_in(tab).radii
@@ -34,7 +27,7 @@ test "the wall follows a trace" {
 }
 
 test "the keys shape the clay, and each step can be undone and redone" {
-  tab = at_the_wheel()
+  tab = at_the_wheel(none)
   expect tab.is_focused(wheel) and tab.is_disabled("Undo")
   tab.click("Fingertip")
   for key in ["shift+up", "up", "right"] { tab.press_in(wheel, key) }
@@ -50,26 +43,26 @@ test "the keys shape the clay, and each step can be undone and redone" {
 }
 
 test "the down keys lower the hand and the lip" {
-  tab = at_the_wheel()
+  tab = at_the_wheel(none)
   for key in ["shift+down", "down", "left"] { tab.press_in(wheel, key) }
   expect clay_in(tab).height == 2800 and clay_in(tab).radii[11] == 610
 }
 
 test "the arrows still shape the clay after a tool is chosen" {
-  tab = at_the_wheel()
+  tab = at_the_wheel(none)
   tab.press_in("Fingertip", "enter")
   tab.press("right")
   expect clay_in(tab).radii[12] == 710
 }
 
 test "the keys are still explained on a laptop that's zoomed to 150%" {
-  tab = at_the_wheel()
+  tab = at_the_wheel(none)
   tab.resize(853, 480)
   expect tab.is_visible(css("#wheel-keys"))
 }
 
 test "an arrow moves the wall one step, whichever control has the focus" {
-  tab = at_the_wheel()
+  tab = at_the_wheel(none)
   controls = [wheel, "Palm", "Fingertip", "Trace", "Smooth", "Undo", "Hand it over", "Start over"]
   for presses, control in controls {
     tab.press_in(control, "right")
@@ -88,7 +81,7 @@ test "an arrow moves the wall one step, whichever control has the focus" {
 
 test "the keys are explained in a window of any size, and the panel has room for them" {
   set_time_limit(120s)
-  tab = at_the_wheel()
+  tab = at_the_wheel(none)
   tab.click("Fingertip")
   for (across, down) in windows {
     tab.resize(across, down)
@@ -115,14 +108,14 @@ test "a phone has no hint about the keys, and its panel fits either way up" {
 }
 
 test "a click or a passing pointer leaves the clay alone" {
-  tab = at_the_wheel()
+  tab = at_the_wheel(none)
   drag(tab, (20.0, -100.0), (20.0, -100.0))
   tab.point_at(wheel, 140.0, -200.0)
   expect clay_in(tab) == lump and tab.is_disabled("Undo")
 }
 
 test "undo in the middle of a drag takes back just that drag" {
-  tab = at_the_wheel()
+  tab = at_the_wheel(none)
   tab.press("shift+up")
   tab.point_at(wheel, 66.0, -100.0)
   tab.pointer_down()
@@ -134,7 +127,7 @@ test "undo in the middle of a drag takes back just that drag" {
 }
 
 test "a second finger is ignored, and an interrupted touch is taken back" {
-  tab = at_the_wheel()
+  tab = at_the_wheel(none)
   tab.finger_down(wheel, 66.0, -145.0)
   tab.finger_down(wheel, -66.0, -20.0, finger: 2)
   tab.finger_move(wheel, -140.0, -20.0, finger: 2)

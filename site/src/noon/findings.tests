@@ -27,7 +27,7 @@ fn slight() -> Vase {
   vase
 }
 
-fn open_noon(last_amphora: Vase, last_plum: Vase) -> BrowserTab {
+fn open_ending_with(last_amphora: Vase, last_plum: Vase) -> BrowserTab {
   var morning = Morning(0, [:amphora, :plum, :drum, :amphora, :plum])
   for turn in 0..3 { _ = morning.hand_over(turn, morning.shown_at(turn)) }
   _ = morning.hand_over(3, last_amphora)
@@ -50,7 +50,7 @@ fn expect_habits(tab: BrowserTab, rows: [(Measure, Str, Str, Str)]) {
 }
 
 test "a player who adds to every measure is told so on the cards, the shelves and the postcard" {
-  tab = open_noon(grand(), grand())
+  tab = open_ending_with(grand(), grand())
   expect_habits(tab, [
     (:neck, "You lengthen necks", "2.4 cm longer", "7.6 cm longer"),
     (:bumps, "You add bumps", "1 bump gained", "1 bump gained"),
@@ -64,7 +64,7 @@ test "a player who adds to every measure is told so on the cards, the shelves an
 }
 
 test "a player who takes from every measure is told the opposite" {
-  tab = open_noon(slight(), slight())
+  tab = open_ending_with(slight(), slight())
   expect_habits(tab, [
     (:neck, "You shorten necks", "9.3 cm shorter", "4.1 cm shorter"),
     (:bumps, "You smooth bumps away", "1 bump lost", "1 bump lost"),
@@ -78,7 +78,7 @@ test "a player who takes from every measure is told the opposite" {
 }
 
 test "a drift in just half of the families is no habit, and is tallied the way that it ran" {
-  tab = open_noon(grand(), Antique.plum.vase())
+  tab = open_ending_with(grand(), Antique.plum.vase())
   expect tab.count(css(".habit")) == 0
   expect tab.texts(css(".no-habits li")) == [
     "Neck: 1 longer, 1 steady", "Bumps: 1 gained, 1 steady", "Height: 1 taller, 1 steady",
@@ -88,7 +88,7 @@ test "a drift in just half of the families is no habit, and is tallied the way t
 }
 
 test "the shelves say what each measure is, and state its threshold" {
-  tab = open_noon(grand(), slight())
+  tab = open_ending_with(grand(), slight())
   rows = [
     (
       "Neck",

@@ -11,7 +11,7 @@ with test_tabs
 //   pear    300 tall, mouth 112, foot 100, belly 200, 1 bump
 //   moon    240 tall, mouth 124, foot 104, belly 268, 1 bump
 //   pagoda  380 tall, mouth  80, foot 124, belly 201, 3 bumps
-fn open_noon() -> BrowserTab {
+fn open_cylinder_noon() -> BrowserTab {
   var morning = Morning(0, [:pear, :moon, :drum, :pagoda, :pear, :plum, :moon, :pagoda])
   sizes = [(320, 70), (250, 90), (200, 30), (370, 40), (340, 57), (210, 30), (300, 72), (380, 30)]
   for turn, size in sizes {
@@ -32,7 +32,7 @@ fn flawless_morning(length: Length, seed: u32) -> Morning {
 fn open_flawless_noon() -> BrowserTab { open_morning(flawless_morning(:full, 1)) }
 
 test "each shelf has a family in order, with each copy's parent dashed over it" {
-  tab = open_noon()
+  tab = open_cylinder_noon()
   expect tab.has_text(css(".secret"), "3 of the 8 vases")
   expect tab.texts(css(".shelf h3"))
     == ["The pear family", "The moon jar family", "The pagoda family"]
@@ -47,13 +47,13 @@ test "each shelf has a family in order, with each copy's parent dashed over it" 
 }
 
 test "a vase on a shelf has the glaze that it was shown in" {
-  tab = open_noon()
+  tab = open_cylinder_noon()
   expect tab.attribute(css("#shelf-moon li:nth-child(2) .body"), "fill")
     == tab.attribute(css("#parade-6 .body"), "fill")
 }
 
 test "the parade has what was shown, and an arrow to each return" {
-  tab = open_noon()
+  tab = open_cylinder_noon()
   expect drawn_vase(tab, "#parade-3 .body") == Antique.pagoda.vase()
   expect drawn_vase(tab, "#parade-4 .body") == cylinder(3200, 700)
   expect tab.count(css(".arrow")) == 3
@@ -64,7 +64,7 @@ test "the parade has what was shown, and an arrow to each return" {
 }
 
 test "the shelves give the strongest habit's measure, until another is chosen" {
-  tab = open_noon()
+  tab = open_cylinder_noon()
   expect tab.texts(css("#shelf-pear .verdict")) == ["Belly: 8.6 cm narrower"]
   tab.click(role(:tab, "Mouth"))
   expect tab.texts(css("#shelf-moon b")) == ["12.4 cm", "18.0 cm", "14.4 cm"]
@@ -77,7 +77,7 @@ test "the shelves give the strongest habit's measure, until another is chosen" {
 }
 
 test "only a drift that most families share is called a habit" {
-  tab = open_noon()
+  tab = open_cylinder_noon()
   expect tab.texts(css("#habit-height h3, #habit-height p"))
     == ["You build taller", "In 2 of 3 families, by 5.0 cm on average."]
   expect tab.texts(css("#habit-height li"))
@@ -89,14 +89,14 @@ test "only a drift that most families share is called a habit" {
 }
 
 test "a habit's bars are in proportion, and point the way that it runs" {
-  tab = open_noon()
+  tab = open_cylinder_noon()
   bar = css("#habit-height li:nth-child(1) .bar")
   expect tab.attribute(bar, "x2") == "66"
   expect tab.attribute(css("#habit-bumps li:nth-child(3) .bar"), "x2") == "-100"
 }
 
 test "a habit leads to its measure on the shelves" {
-  tab = open_noon()
+  tab = open_cylinder_noon()
   tab.click(css("#habit-height button"))
   expect tab.texts(css("#shelf-pear b")) == ["30.0 cm", "32.0 cm", "34.0 cm"]
   expect tab.bounding_box(css("#shelves")).y.abs() < 100.0
@@ -110,14 +110,14 @@ test "a flawless memory has no habits" {
 }
 
 test "the ideal is the average of the last copies, and each generation has its spread" {
-  tab = open_noon()
+  tab = open_cylinder_noon()
   expect drawn_vase(tab, ".ideal .body") == cylinder(3400, 530)
   expect tab.has_text(css(".ideal"), "34.0 cm tall, and its nearest relative is the trumpet.")
   expect tab.texts(css(".spread"))[1..] == ["Copy 1 5.5 cm", "Copy 2 4.1 cm"]
 }
 
 test "the legend names each outline in its own color" {
-  tab = open_noon()
+  tab = open_cylinder_noon()
   expect tab.texts(css(".legend b")) == ["Pear", "Moon jar", "Pagoda"]
   expect drawn_vase(tab, ".overlay .line:last-child") == cylinder(3800, 300)
   expect tab.attribute(css(".overlay .line:last-child"), "stroke") == "#b07d12"
@@ -125,7 +125,7 @@ test "the legend names each outline in its own color" {
 }
 
 test "the replay runs through the generations, until one is chosen" {
-  tab = open_noon()
+  tab = open_cylinder_noon()
   pear = ".overlay path:nth-child(2)"
   expect drawn_vase(tab, pear) == cylinder(3400, 570)
   tab.click("Watch them drift")
@@ -138,7 +138,7 @@ test "the replay runs through the generations, until one is chosen" {
 }
 
 test "the postcard has the ideal and the habits" {
-  tab = open_noon()
+  tab = open_cylinder_noon()
   tab.click("Save a postcard")
   picture = tab.downloads()[0].text()
   expect picture.contains(tab.attribute(css(".ideal .body"), "d") else panic("it has an outline"))
@@ -158,7 +158,7 @@ test "in a whole morning, the vases that noon calls the player's own really were
   var made = List<Vase>()
   var returns = 0
   for turn in 0..12 {
-    if made.find(take_a_look(tab)) is some(earlier) {
+    if made.find(take_a_look(tab).vase) is some(earlier) {
       expect turn - earlier >= 3
       returns += 1
     }
