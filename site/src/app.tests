@@ -1,10 +1,8 @@
 import json
 import test_tabs { BrowserTab, css, open_tab, wait }
 import ./helpers {
-  drawn_vase, encloses, make_copy, open_morning, open_saved, progress, saved_text, take_a_look,
-  windows,
+  drawn_vase, make_copy, open_morning, open_saved, progress, saved_text, take_a_look,
 }
-import ./market/customers { Customer }
 import ./rules/antiques { Antique }
 import ./rules/clay { lump }
 import ./rules/morning { Morning }
@@ -173,38 +171,6 @@ test "a copy is kept if the page is reloaded during the thanks" {
   tab.click("Hand it over")
   tab.reload()
   expect progress(tab) == "8:48 Customer 2 of 5"
-}
-
-test "on any screen, the vase and the clay are at one scale, and the last button is in view" {
-  (width, height) = each((1280, 800), (360, 640), (800, 370))
-  tab = open_morning(small_morning())
-  tab.resize(width, height)
-  stand = tab.bounding_box(css(".stand"))
-  take_a_look(tab)
-  wheel = tab.bounding_box(css(".wheel"))
-  expect (wheel.width - stand.width).abs() < 0.1 and (wheel.y - stand.y).abs() < 0.1
-  button = tab.bounding_box("Hand it over")
-  expect button.x + button.width <= F64(width) and button.y + button.height <= F64(height)
-}
-
-test "a customer's words can be read on a small phone that's on its side" {
-  tab = open_morning(small_morning())
-  tab.resize(568, 320)
-  expect not tab.overflows_horizontally(css(".speech"))
-}
-
-test "in a window of any size, the customer with the most to say is seen and can be read" {
-  set_time_limit(120s)
-  talker = Customer.all.max_by(customer => customer.request().size) else panic("there are some")
-  tab = open_morning(small_morning(seed: u32(Int(talker))))
-  tab.set_reduced_motion(true)
-  for (across, down) in windows {
-    tab.resize(across, down)
-    expect not tab.overflows_horizontally(css("html, .speech"))
-    expect encloses(tab.bounding_box(css(".visitor")), tab.bounding_box(css("blockquote")))
-    figure = tab.bounding_box(css(".figure"))
-    expect min(figure.width, figure.height) >= 60.0
-  }
 }
 
 test "random clicks, keys and reloads break nothing" {

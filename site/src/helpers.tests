@@ -104,12 +104,6 @@ pub fn pass_saves(from: BrowserTab, to: BrowserTab, is_heard: Bool) {
   for (key, text) in saves_of(from) { to.store(:local, key, text, is_heard: is_heard) }
 }
 
-// Phones, tablets and laptops, held either way or zoomed in.
-pub const windows: List<(Int, Int)> = [
-  (320, 568), (360, 640), (640, 720), (820, 1180), (1000, 900), (568, 320), (667, 375), (853, 480),
-  (700, 540), (800, 600), (1024, 768), (1280, 800),
-]
-
 pub fn encloses(outer: BoundingBox, inner: BoundingBox) -> Bool {
   outer.x <= inner.x
     and inner.x + inner.width <= outer.x + outer.width

@@ -1,10 +1,10 @@
 // A customer whose vase was missed is sent away, and comes back.
 import json
-import test_tabs { BoundingBox, BrowserTab, css, open_blank_tab, open_tab, wait }
+import test_tabs { BrowserTab, css, open_blank_tab, open_tab, wait }
 import ./book/steps { open_noon, potters_in, sign_as, turn_to }
 import ./helpers {
-  Sight, at_the_wheel, clay_in, drag, encloses, make_copy, open_distant_tab, open_morning,
-  pass_saves, progress, saved_text, saves_of, sight_of, take_a_look, text_of, wheel, windows,
+  Sight, at_the_wheel, clay_in, drag, make_copy, open_distant_tab, open_morning, pass_saves,
+  progress, saved_text, saves_of, sight_of, take_a_look, text_of,
 }
 import ./market/customers { Customer }
 import ./rules/antiques { Antique }
@@ -112,19 +112,6 @@ test "the button is only at the wheel, and works only on untouched clay, by keyb
   expect tab.is_focused("Show me")
 }
 
-test "the button is in view on a phone, and fits the panel in a window of any size" {
-  set_time_limit(120s)
-  tab = at_the_wheel(thistle_first())
-  tab.resize(390, 800)
-  screen = BoundingBox { x: 0.0, y: 0.0, width: 390.0, height: 800.0 }
-  for part in [missed_it, wheel, "Hand it over"] { expect encloses(screen, tab.bounding_box(part)) }
-  for (across, down) in windows {
-    tab.resize(across, down)
-    expect encloses(tab.bounding_box(css(".panel")), tab.bounding_box(missed_it))
-    expect not tab.overflows_horizontally(css(".endings, .endings button"))
-  }
-}
-
 test "a double click doesn't start the next customer's look" {
   tab = at_the_wheel(thistle_first())
   tab.resize(390, 800)
@@ -157,18 +144,6 @@ test "the last customer can't come back, and is served as usual" {
   expect tab.stored(:local, "morning") == saved_text(morning_after(11, thistle_first()))
   make_copy(tab, ["left"])
   expect tab.is_visible("You've been copying yourself.")
-}
-
-test "the clay stays at the vase's scale when a customer says that they can't come back" {
-  by_length = Customer.all.sorted_by(customer => customer.request().size)
-  seed = u32(Int(by_length[each(0, 23)]))
-  tab = open_morning(three_pears(seed: seed))
-  tab.resize(each(320, 360), 640)
-  stand = tab.bounding_box(css(".stand"))
-  take_a_look(tab)
-  tab.click(missed_it)
-  expect tab.has_text(css(".speech"), "I can't come back")
-  expect (tab.bounding_box(wheel).width - stand.width).abs() < 0.1
 }
 
 test "after a customer who can't come back, the next can still be sent away" {

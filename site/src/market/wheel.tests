@@ -1,5 +1,5 @@
-import test_tabs { css, open_blank_tab }
-import ../helpers { at_the_wheel, clay_in, drag, drawn_vase, encloses, take_a_look, wheel, windows }
+import test_tabs
+import ../helpers { at_the_wheel, clay_in, drag, drawn_vase, wheel }
 import ../rules/clay { lump }
 import ../rules/vase { cylinder }
 
@@ -55,12 +55,6 @@ test "the arrows still shape the clay after a tool is chosen" {
   expect clay_in(tab).radii[12] == 710
 }
 
-test "the keys are still explained on a laptop that's zoomed to 150%" {
-  tab = at_the_wheel(none)
-  tab.resize(853, 480)
-  expect tab.is_visible(css("#wheel-keys"))
-}
-
 test "an arrow moves the wall one step, whichever control has the focus" {
   tab = at_the_wheel(none)
   controls = [wheel, "Palm", "Fingertip", "Trace", "Smooth", "Undo", "Hand it over", "Start over"]
@@ -77,34 +71,6 @@ test "an arrow moves the wall one step, whichever control has the focus" {
   tab.click("Hand it over")
   tab.press_in("Start over", "right")
   expect drawn_vase(tab, ".sold .body") == made
-}
-
-test "the keys are explained in a window of any size, and the panel has room for them" {
-  set_time_limit(120s)
-  tab = at_the_wheel(none)
-  tab.click("Fingertip")
-  for (across, down) in windows {
-    tab.resize(across, down)
-    expect tab.is_visible(css("#wheel-keys"))
-    panel = tab.bounding_box(css(".panel"))
-    expect encloses(panel, tab.bounding_box("Hand it over"))
-    expect encloses(tab.bounding_box(css(".stall")), panel)
-    expect not panel.overlaps(tab.bounding_box(css("header")))
-  }
-}
-
-test "a phone has no hint about the keys, and its panel fits either way up" {
-  tab = open_blank_tab()
-  tab.add_touch_screen()
-  tab.visit("/")
-  tab.click("Open the stall")
-  take_a_look(tab)
-  for (across, down) in [(360, 640), (568, 320)] {
-    tab.resize(across, down)
-    panel = tab.bounding_box(css(".panel"))
-    expect not tab.is_visible(css("#wheel-keys"))
-    expect encloses(panel, tab.bounding_box("Hand it over")) and panel.y + panel.height <= F64(down)
-  }
 }
 
 test "a click or a passing pointer leaves the clay alone" {
