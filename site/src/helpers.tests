@@ -32,6 +32,7 @@ pub fn sight_of(tab: BrowserTab, place: Str) -> Sight {
 }
 
 pub fn text_of(tab: BrowserTab, selector: Str) -> Text { tab.texts(css(selector)).join("") }
+pub fn customer_in(tab: BrowserTab) -> Text { text_of(tab, ".visitor .eyebrow") }
 pub fn progress(tab: BrowserTab) -> Text { text_of(tab, ".progress") }
 
 // A test has to run every frame of a look's bar, so most get by with fewer.

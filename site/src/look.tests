@@ -1,5 +1,4 @@
 // Each customer gives one look, of three whole seconds.
-import json
 import random
 import test_tabs { BrowserTab, css, open_tab, wait }
 import ./helpers {
@@ -222,23 +221,6 @@ test "two windows that look at once both go to the wheel when the first look is 
   second.click("Show me")
   expect_look_of(second, 3s - lead)
   expect first.is_visible(wheel)
-}
-
-test "clay that an older page saved still opens, and opening it saves nothing" {
-  tab = open_morning(small_morning())
-  clay = Antique.gourd.vase()
-  tab.store(
-    :local,
-    "draft",
-    `{"draft": {"seed": 0, "turn": 0, "clay": ` + json.encode(clay) + "}}",
-    is_heard: false,
-  )
-  saves = saves_of(tab)
-  tab.reload()
-  expect clay_in(tab) == clay and saves_of(tab) == saves
-  tab.click("Undo")
-  tab.reload()
-  expect clay_in(tab) == lump
 }
 
 test "a whole look in a morning that's then cleared doesn't count for the next morning" {

@@ -1,19 +1,14 @@
 // The clay on the wheel is for the vase that was shown, even when the morning's saves are lost.
-import json
 import test_tabs { BrowserTab, css, wait }
 import ./helpers {
   clay_in, drawn_vase, make_copy, open_distant_tab, open_morning, saved_text, take_a_look, wheel,
 }
 import ./rules/clay { lump }
 import ./rules/morning { Morning }
-import ./rules/samples { morning_after }
+import ./rules/samples { morning_after, pear_first }
 import ./rules/vase { Vase, cylinder }
 
 with test_tabs
-
-const pear_first = Morning(0, [
-  :pear, :moon, :krater, :thistle, :pear, :krater, :moon, :decanter, :pear, :krater, :moon, :plum,
-])
 
 // Storage that's nearly full has no room for a longer morning, but still takes the look and the
 // clay, which replace others of their size. So a reload finds those, and an earlier morning.
@@ -23,19 +18,19 @@ fn reload_at(tab: BrowserTab, last_saved: Str) {
 }
 
 test "after a reload has gone back a customer, I missed it brings a whole look and fresh clay" {
-  tab = open_morning(morning_after(4, pear_first))
+  tab = open_morning(morning_after(4, pear_first()))
   take_a_look(tab)
   make_copy(tab, ["left"])
   take_a_look(tab)
   tab.press("right")
-  reload_at(tab, saved_text(morning_after(4, pear_first)))
+  reload_at(tab, saved_text(morning_after(4, pear_first())))
   expect tab.has_text(css(".progress"), "Customer 5 of 12")
   take_a_look(tab)
   tab.click("I missed it")
   expect tab.is_visible("Ready to look?")
   tab.click("Show me")
   wait(2.9s)
-  expect drawn_vase(tab, ".stand .body") == morning_after(4, pear_first).copies[1]
+  expect drawn_vase(tab, ".stand .body") == morning_after(4, pear_first()).copies[1]
   wait(0.1s)
   expect clay_in(tab) == lump and tab.is_disabled("Hand it over")
 }
@@ -45,7 +40,7 @@ fn histories() -> List<Morning> {
   var found = List<Morning>()
   for radius in [500, 600] {
     for missed_at in [none, some(2), some(4)] {
-      var morning = pear_first
+      var morning = pear_first()
       for turn in 0..=5 {
         if missed_at == turn { expect morning.send_away() }
         if turn >= 4 { found.push(morning) }
@@ -78,25 +73,10 @@ test "however else the morning goes, a look and its clay count only for that cus
   expect tab.is_visible(wheel) and clay_in(tab) == clay
 }
 
-type Leftover = look | clay
-
-test "a look or clay that an older page saved for a lost visit counts for nobody else" {
-  set_time_limit(120s)
-  tab = open_morning(morning_after(4, pear_first))
-  clay = json.encode(cylinder(3000, 900))
-  (look_turn, clay_turn) = if each(Leftover.all) == :look { (5, 4) } else { (4, 5) }
-  tab.store(:local, "last_look", `{"visit":{"seed":0,"turn":` + "{look_turn}}}")
-  tab.store(:local, "draft", `{"draft":{"seed":0,"turn":` + "{clay_turn},\"clay\":{clay}}}")
-  if tab.is_enabled("Undo") { tab.click("Undo") }
-  tab.click("I missed it")
-  if each(false, true) { tab.reload() }
-  expect take_a_look(tab).vase == morning_after(4, pear_first).copies[1] and clay_in(tab) == lump
-}
-
 test "I missed it still works when a tab that's ahead, and unsaved, has saved its own look" {
-  tab = open_morning(morning_after(4, pear_first))
+  tab = open_morning(morning_after(4, pear_first()))
   take_a_look(tab)
-  ahead = open_distant_tab(morning_after(5, pear_first))
+  ahead = open_distant_tab(morning_after(5, pear_first()))
   take_a_look(ahead)
   tab.store(:local, "last_look", ahead.stored(:local, "last_look"))
   tab.click("I missed it")

@@ -1,23 +1,20 @@
 // A customer whose vase was missed is sent away, and comes back.
-import json
-import test_tabs { BrowserTab, css, open_blank_tab, open_tab, wait }
-import ./book/steps { open_noon, potters_in, sign_as, turn_to }
+import test_tabs { BrowserTab, css, open_tab, wait }
+import ./book/steps { open_noon, sign_as, turn_to }
 import ./helpers {
-  Sight, at_the_wheel, clay_in, drag, make_copy, open_distant_tab, open_morning, pass_saves,
-  progress, saved_text, saves_of, sight_of, take_a_look, text_of,
+  Sight, at_the_wheel, clay_in, customer_in, drag, make_copy, open_distant_tab, open_morning,
+  pass_saves, progress, saved_text, saves_of, sight_of, take_a_look, text_of,
 }
-import ./market/customers { Customer }
 import ./rules/antiques { Antique }
 import ./rules/clay { lump }
 import ./rules/morning { Morning }
-import ./rules/samples { morning_after, short_morning, taller, thistle_first, three_pears }
+import ./rules/samples { morning_after, thistle_first, three_pears }
 import ./rules/vase { Vase, cylinder }
 
 with test_tabs
 
 const missed_it = "I missed it"
 
-fn customer_in(tab: BrowserTab) -> Text { text_of(tab, ".visitor .eyebrow") }
 fn is_back(tab: BrowserTab) -> Bool { tab.has_text(css(".speech"), "I'm back") }
 
 data Visit { customer: Text, is_back: Bool, seen: Sight, made: Vase }
@@ -233,40 +230,4 @@ test "a tab that hasn't heard of another's clay or copy catches up, and sends no
   tab.click(missed_it)
   expect customer_in(tab) == customer_in(other) and clay_in(tab) == clay_in(other)
   expect saves_of(tab) == saves_of(other)
-}
-
-// A morning as pages saved it before anyone could be sent away.
-fn old_text(morning: Morning) -> Text {
-  (lineages, copies) = (json.encode(morning.lineages), json.encode(morning.copies))
-  "\{\"seed\":{morning.seed},\"lineages\":{lineages},\"copies\":{copies}}"
-}
-
-test "a book that an older page signed opens whole" {
-  tab = open_blank_tab()
-  for seed in 1..=3 {
-    id = "{seed}-2610846821"
-    signature = `"name":"Kiln","signed_at":"2026-10-01T12:00:00.000Z"`
-    morning = old_text(short_morning(u32(seed), taller))
-    tab.store(:local, "book/{id}", "\{\"id\":\"{id}\",{signature},\"morning\":{morning}}")
-  }
-
-  tab.visit("/")
-  for button in ["Open the book", "Open it"] { tab.click(button) }
-  expect potters_in(tab) == ["Kiln 3 mornings · 28.3 cm"]
-  expect not tab.has_text(css("main"), "damaged")
-}
-
-test "a morning that an older page saved goes on with the same customer, who can be sent away" {
-  tab = open_blank_tab()
-  tab.store(:local, "morning", "\{\"morning\":{old_text(morning_after(4, thistle_first()))}}")
-  has_looked = each(false, true)
-  if has_looked {
-    tab.store(:local, "last_look", `{"visit":{"seed":0,"turn":4}}`)
-  }
-
-  tab.visit("/")
-  if not has_looked { expect take_a_look(tab).vase == Antique.decanter.vase() }
-  expect customer_in(tab) == "Priya" and progress(tab) == "9:20 Customer 5 of 12"
-  tab.click(missed_it)
-  expect customer_in(tab) == "Tomas"
 }

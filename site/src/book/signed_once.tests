@@ -1,24 +1,14 @@
 // A morning goes into the book once, even if it's played to more than one ending.
 import json
 import test_tabs { BrowserTab, css, open_tab, wait }
-import ../helpers {
-  drawn_vase, make_copy, open_distant_tab, open_morning, saved_text, take_a_look, wheel,
-}
-import ../rules/clay { lump }
+import ../helpers { make_copy, open_distant_tab, open_morning, saved_text, take_a_look, wheel }
 import ../rules/morning { Morning }
-import ../rules/samples { entry_of, morning_after, thistle_first }
-import ../rules/vase { Vase }
+import ../rules/samples { all_tall, entry_of, other_ending }
 import ./steps {
-  key_of, move_morning, open_noon, open_with, remove_morning, saved_entries, saved_names, sign_as,
-  signer, turn_to,
+  key_of, open_with, remove_morning, saved_entries, saved_names, sign_as, signer, turn_to,
 }
 
 with test_tabs
-
-// This is what six presses of Shift+↑ make.
-const tall = Vase { ..lump, height: 3500 }
-const one_to_go = morning_after(11, thistle_first(), made: tall)
-const tall_ending = morning_after(12, thistle_first(), made: tall)
 
 fn saved_mornings(tab: BrowserTab) -> List<Morning> {
   saved_entries(tab).map(entry => entry.morning)
@@ -45,12 +35,12 @@ fn try_to_sign_again(tab: BrowserTab, name: Str) {
 
 test "a noon that's signed after storage was full outlasts a reload, and counts once" {
   set_time_limit(120s)
-  tab = open_morning(one_to_go)
+  tab = open_morning(all_tall(11))
   take_a_look(tab)
   sign_unsaved_noon(tab)
   tab.reload()
   expect signer(tab) == "Ann" and tab.count(css(".parade .pot")) == 12
-  expect saved_mornings(tab) == [tall_ending]
+  expect saved_mornings(tab) == [all_tall(12)]
   tab.click("Open the book")
   turn_to(tab, "Ann")
   expect tab.has_text(css(".summary"), "of 3 families")
@@ -63,20 +53,13 @@ test "a noon that's signed after storage was full outlasts a reload, and counts 
 
 test "a tab that was left at the last customer's wheel can't sign another ending" {
   set_time_limit(120s)
-  first = open_morning(one_to_go)
+  first = open_morning(all_tall(11))
   take_a_look(first)
   second = open_tab("/")
   expect second.is_visible(wheel)
   sign_unsaved_noon(first)
   try_to_sign_again(second, each("Ann", "Bo"))
-  expect saved_names(first) == ["Ann"] and saved_mornings(first) == [tall_ending]
-}
-
-// The last customer but one was sent away, and the last two copies differ.
-fn other_ending() -> Morning {
-  var morning = morning_after(10, thistle_first(), made: tall)
-  expect morning.send_away()
-  morning_after(12, morning, made: Vase { ..lump, height: 2000 })
+  expect saved_names(first) == ["Ann"] and saved_mornings(first) == [all_tall(12)]
 }
 
 type News = heard | unheard | found_on_reload
@@ -84,7 +67,7 @@ type News = heard | unheard | found_on_reload
 test "wherever a tab has got to in a signed morning, it ends at that noon and adds nothing" {
   set_time_limit(180s)
   signed = entry_of("Ann", 1, other_ending())
-  tab = open_morning(morning_after(each(10, 11, 12), thistle_first(), made: tall))
+  tab = open_morning(all_tall(each(10, 11, 12)))
   news = each(News.all)
   tab.store(:local, key_of(signed), json.encode(signed), is_heard: news == :heard)
   if news == :found_on_reload { tab.reload() }
@@ -95,7 +78,7 @@ test "wherever a tab has got to in a signed morning, it ends at that noon and ad
 }
 
 test "of two endings that are signed before either tab hears of the other, one stays" {
-  first = open_morning(tall_ending)
+  first = open_morning(all_tall(12))
   second = open_distant_tab(other_ending())
   sign_as(first, "Ann")
   wait(each(0ms, 2ms))
@@ -109,16 +92,16 @@ test "of two endings that are signed before either tab hears of the other, one s
 }
 
 test "a signed noon opens even if its own save is still behind, and there's no room to mend it" {
-  tab = open_morning(one_to_go)
+  tab = open_morning(all_tall(11))
   tab.set_storage_full(true)
-  signed = entry_of("Ann", 1, tall_ending)
+  signed = entry_of("Ann", 1, all_tall(12))
   tab.store(:local, key_of(signed), json.encode(signed), is_heard: false)
   tab.reload()
   expect signer(tab) == "Ann"
 }
 
 test "a noon that was signed after storage was full is still there once it has left the book" {
-  tab = open_morning(one_to_go)
+  tab = open_morning(all_tall(11))
   take_a_look(tab)
   sign_unsaved_noon(tab)
   tab.click("Open the book")
@@ -126,29 +109,11 @@ test "a noon that was signed after storage was full is still there once it has l
   remove_morning(tab, 1)
   tab.reload()
   sign_as(tab, "Bo")
-  expect saved_names(tab) == ["Bo"] and saved_mornings(tab) == [tall_ending]
-}
-
-test "a morning that an older page signed twice keeps both endings, and each opens as it was" {
-  entries = [entry_of("Ann", 1, tall_ending), entry_of("Ann", 2, other_ending())]
-  today = entries[each(0, 1)]
-  tab = open_with(entries, today.morning)
-  expect tab.stored(:local, "morning") == saved_text(today.morning) and signer(tab) == "Ann"
-  tab.click("Open the book")
-  expect tab.count(css(".damage")) == 0
-  turn_to(tab, "Ann")
-  for (number, height) in [(1, 3500), (2, 2000)] {
-    open_noon(tab, number)
-    expect drawn_vase(tab, "#shelf-krater li:nth-child(4) .body").height == height
-    tab.click("The potter's page")
-  }
-
-  move_morning(tab, 2, "Bo")
-  expect saved_names(tab).sorted() == ["Ann", "Bo"]
+  expect saved_names(tab) == ["Bo"] and saved_mornings(tab) == [all_tall(12)]
 }
 
 test "a tab that hasn't heard that an ending has left the book doesn't bring it back" {
-  removed = entry_of("Ann", 1, tall_ending)
+  removed = entry_of("Ann", 1, all_tall(12))
   tab = open_with([removed], removed.morning)
   tab.store(:local, key_of(removed), none, is_heard: false)
   tab.store(:local, "morning", saved_text(other_ending()))

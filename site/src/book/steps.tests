@@ -51,6 +51,12 @@ pub fn open_book(entries: [Entry]) -> BrowserTab {
 
 pub fn heading(tab: BrowserTab) -> Text { text_of(tab, "h1") }
 pub fn potters_in(tab: BrowserTab) -> List<Text> { tab.texts(css(".potter")) }
+
+// Each potter's name, and how many mornings they have.
+pub fn tags_in(tab: BrowserTab) -> List<Text> {
+  tab.texts(css(".potter")).map(tag => Text(tag.cut_text(" morning").0))
+}
+
 pub fn turn_to(tab: BrowserTab, name: Str) { tab.click(css(".potter", showing: name)) }
 
 // Opens Kiln's page, where these mornings were signed on one day after another.

@@ -2,6 +2,7 @@
 import time
 import ./antiques { Antique }
 import ./book { Entry, id_of }
+import ./clay { lump }
 import ./morning { Family, Link, Morning }
 import ./names { Name }
 import ./vase { Vase, cylinder }
@@ -23,6 +24,12 @@ pub fn thistle_first(seed: u32 = 0) -> Morning {
   ])
 }
 
+pub fn pear_first() -> Morning {
+  Morning(0, [
+    :pear, :moon, :krater, :thistle, :pear, :krater, :moon, :decanter, :pear, :krater, :moon, :plum,
+  ])
+}
+
 // Each turn's copy can be told by its height.
 pub fn copy_for(turn: Int) -> Vase { cylinder(2000 + turn, 500) }
 
@@ -30,6 +37,18 @@ pub fn copy_for(turn: Int) -> Vase { cylinder(2000 + turn, 500) }
 pub fn morning_after(served: Int, take morning: Morning, made: Vase? = none) -> Morning {
   for turn in morning.turn()..served { _ = morning.hand_over(turn, made else copy_for(turn)) }
   morning
+}
+
+// Each copy is what six presses of Shift+↑ make.
+pub fn all_tall(served: Int) -> Morning {
+  morning_after(served, thistle_first(), made: Vase { ..lump, height: 3500 })
+}
+
+// The same morning, but the last customer but one was sent away, and the last two copies differ.
+pub fn other_ending() -> Morning {
+  var morning = all_tall(10)
+  expect morning.send_away()
+  morning_after(12, morning, made: Vase { ..lump, height: 2000 })
 }
 
 // Unless it's given, the middle generation is extreme, to show that only the two ends count.
