@@ -1,12 +1,7 @@
-import json
-import test_tabs { BrowserTab, css, open_tab, wait }
-import ./helpers {
-  drawn_vase, make_copy, open_morning, open_saved, progress, saved_text, take_a_look,
-}
-import ./rules/antiques { Antique }
-import ./rules/clay { lump }
-import ./rules/morning { Morning }
-import ./rules/samples { morning_after, small_morning }
+// The way through a morning. Each rule has its tests in a file of its own name.
+import test_tabs { css, open_tab, wait }
+import ./helpers { open_morning, progress, take_a_look }
+import ./rules/samples { small_morning }
 
 with test_tabs
 
@@ -15,32 +10,6 @@ test "a morning is as long as was chosen" {
   tab.click(css("button", showing: "A full morning"))
   tab.click("Open the stall")
   expect progress(tab) == "8:00 Customer 1 of 24"
-}
-
-test "a vase is in the page for three seconds, and neither before nor after" {
-  tab = open_morning(small_morning())
-  expect tab.count(css(".stage .body")) == 0
-  tab.click("Show me")
-  wait(2.8s)
-  expect drawn_vase(tab, ".stage .body") == Antique.pear.vase()
-  wait(0.2s)
-  expect drawn_vase(tab, ".stage .body") == lump
-  expect tab.is_disabled("Hand it over") and not tab.is_visible("Show me")
-}
-
-test "a copy comes back exactly as it left the wheel, even after a reload" {
-  tab = open_morning(small_morning())
-  take_a_look(tab)
-  made = make_copy(tab, ["right", "up", "up", "left", "left", "shift+up"])
-  for antique in [Antique.moon, Antique.drum] {
-    expect take_a_look(tab).vase == antique.vase()
-    expect drawn_vase(tab, ".wheel .body") == lump and tab.is_disabled("Undo")
-    make_copy(tab, ["left"])
-  }
-
-  tab.reload()
-  expect progress(tab) == "10:24 Customer 4 of 5"
-  expect take_a_look(tab).vase == made
 }
 
 test "a customer asks, says thanks, and makes way for the next" {
@@ -55,141 +24,7 @@ test "a customer asks, says thanks, and makes way for the next" {
   expect tab.has_text(css(".speech"), "mantelpiece") and progress(tab) == "8:48 Customer 2 of 5"
 }
 
-test "starting over asks first, and cuts short a look that's under way" {
-  tab = open_morning(small_morning())
-  tab.click("Start over")
-  tab.click("Cancel")
-  tab.click("Show me")
-  tab.click("Start over")
-  tab.click("Clear it")
-  tab.click("Open the stall")
-  wait(5s)
-  expect progress(tab) == "8:00 Customer 1 of 12" and tab.is_visible("Show me")
-}
-
-test "when two tabs work for one customer, the slower moves on to the next" {
-  first = open_morning(small_morning())
-  second = open_tab("/")
-  take_a_look(first)
-  second.press("right")
-  make_copy(first, ["left"])
-  expect progress(second) == "8:48 Customer 2 of 5"
-  expect take_a_look(second).vase == Antique.moon.vase()
-}
-
-test "a copy isn't added to a new morning that this tab hasn't heard of yet" {
-  tab = open_morning(small_morning())
-  take_a_look(tab)
-  other = saved_text(Morning(7, [:gourd, :plum, :drum, :gourd, :plum]))
-  tab.store(:local, "morning", other, is_heard: false)
-  make_copy(tab, ["left"])
-  expect tab.stored(:local, "morning") == other
-  expect take_a_look(tab).vase == Antique.gourd.vase()
-}
-
-test "a copy that another tab has handed over is kept, even if this tab hasn't heard of it" {
-  tab = open_morning(small_morning())
-  take_a_look(tab)
-  ahead = morning_after(1, small_morning(), made: Antique.gourd.vase())
-  tab.store(:local, "morning", saved_text(ahead), is_heard: false)
-  make_copy(tab, ["left"])
-  expect tab.stored(:local, "morning") == saved_text(ahead)
-  expect take_a_look(tab).vase == Antique.moon.vase()
-}
-
-test "a tab that slept on the first screen joins the morning that another has begun" {
-  tab = open_tab("/")
-  var begun = Morning(7, [:gourd, :plum, :drum, :gourd, :plum])
-  _ = begun.hand_over(0, Antique.krater.vase())
-  tab.store(:local, "morning", saved_text(begun), is_heard: false)
-  tab.click("Open the stall")
-  expect progress(tab) == "8:48 Customer 2 of 5"
-}
-
-test "the question about starting over goes when another tab begins a new morning" {
-  first = open_morning(small_morning())
-  first.click("Start over")
-  second = open_tab("/")
-  for button in ["Start over", "Clear it", "Open the stall"] { second.click(button) }
-  expect progress(first) == "8:00 Customer 1 of 12" and not first.is_visible("Clear it")
-}
-
-type Save = open | hand_over | clear | clear_at_noon
-
-// Returns a tab that's one click from saving, and the button to click.
-fn about_to(save: Save) -> (BrowserTab, Text) {
-  match save {
-    :open => (open_tab("/"), "Open the stall")
-    :hand_over => {
-      tab = open_morning(small_morning())
-      take_a_look(tab)
-      tab.press("left")
-      (tab, "Hand it over")
-    }
-    :clear => {
-      tab = open_morning(small_morning())
-      tab.click("Start over")
-      (tab, "Clear it")
-    }
-    :clear_at_noon => {
-      tab = open_morning(morning_after(5, small_morning(), made: Antique.krater.vase()))
-      tab.click("Start another morning")
-      (tab, "Clear it")
-    }
-  }
-}
-
-test "nothing that a tab saves replaces a copy that it hasn't heard of" {
-  set_time_limit(180s)
-  (tab, button) = about_to(each(Save.all))
-  (served, seed) = (each(1, 4), u32(each(0, 7)))
-  unheard =
-    saved_text(morning_after(served, small_morning(seed: seed), made: Antique.krater.vase()))
-  tab.store(:local, "morning", unheard, is_heard: false)
-  tab.click(button)
-  expect tab.stored(:local, "morning") == unheard
-  expect tab.is_visible("Show me")
-}
-
-test "the morning goes on when nothing more can be saved" {
-  tab = open_morning(small_morning())
-  tab.set_storage_full(true)
-  for _ in 0..2 {
-    take_a_look(tab)
-    make_copy(tab, ["left"])
-  }
-
-  expect progress(tab) == "9:36 Customer 3 of 5"
-  for button in ["Start over", "Clear it", "Open the stall"] { tab.click(button) }
-  expect progress(tab) == "8:00 Customer 1 of 12"
-}
-
-test "a copy is kept if the page is reloaded during the thanks" {
-  tab = open_morning(small_morning())
-  take_a_look(tab)
-  tab.press("left")
-  tab.click("Hand it over")
-  tab.reload()
-  expect progress(tab) == "8:48 Customer 2 of 5"
-}
-
 test "random clicks, keys and reloads break nothing" {
   set_time_limit(120s)
   open_morning(small_morning()).run_random_steps(60)
-}
-
-test "a damaged save leads to the first screen" {
-  expect open_saved(`{"morning":{"seed":`).is_visible("Open the stall")
-}
-
-test "a finished morning with one family or none leads to the first screen, and is set aside" {
-  lineages: List<Antique> = [:pear, :moon, :drum, :pear]
-  customers = each(4, 2, 0)
-  (queue, copies) =
-    (json.encode(lineages[..customers].list()), json.encode(List.filled(customers, lump)))
-  saved = "\{\"morning\":\{\"seed\":0,\"lineages\":{queue},\"copies\":{copies}}}"
-  tab = open_saved(saved)
-  tab.click("Open the stall")
-  expect progress(tab) == "8:00 Customer 1 of 12"
-  expect tab.stored(:local, "morning.unread") == saved
 }

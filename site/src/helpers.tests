@@ -62,6 +62,19 @@ pub fn drag(tab: BrowserTab, from: (F64, F64), to: (F64, F64)) {
   tab.pointer_up()
 }
 
+// Returns the clay after a drag, which has to have changed it.
+pub fn reshape(tab: BrowserTab, from: (F64, F64), to: (F64, F64)) -> ignorable Vase {
+  before = clay_in(tab)
+  drag(tab, from, to)
+  expect clay_in(tab) != before
+  clay_in(tab)
+}
+
+pub fn pull_bump(tab: BrowserTab) -> ignorable Vase {
+  tab.click("Fingertip")
+  reshape(tab, (66.0, -100.0), (131.0, -100.0))
+}
+
 // Shapes the clay by these keys, hands it over, and returns it as it was on the wheel.
 pub fn make_copy(tab: BrowserTab, keys: [Str]) -> ignorable Vase {
   for key in keys { tab.press_in(wheel, key) }

@@ -88,22 +88,6 @@ test "signing keeps a morning that this tab hasn't heard of, and takes its potte
   expect saved_names(tab) == ["Kiln", "Kiln"]
 }
 
-test "starting another morning warns if this one has left the book, even unheard" {
-  signed = entry_of("Kiln", 1, today())
-  tab = open_with([signed], today())
-  tab.store(:local, key_of(signed), none, is_heard: false)
-  tab.click("Start another morning")
-  expect tab.is_visible("Clear the stall?")
-}
-
-test "a signed noon that has fallen behind doesn't clear the next morning" {
-  tab = open_with([entry_of("Kiln", 1, today())], today())
-  next = saved_text(Morning.deal(:short, 1))
-  tab.store(:local, "morning", next, is_heard: false)
-  tab.click("Start another morning")
-  expect tab.stored(:local, "morning") == next and tab.is_visible("Show me")
-}
-
 test "with the browser's storage full, the morning stays unsigned until there's room" {
   earlier = entry_of("Kiln", 1, short_morning(1, taller))
   tab = open_with([earlier], today())

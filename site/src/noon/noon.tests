@@ -1,6 +1,7 @@
 import test_tabs { BrowserTab, css, open_tab, role, wait }
 import ../helpers { drawn_vase, make_copy, open_morning, saved_text, take_a_look }
 import ../rules/antiques { Antique }
+import ../rules/clay { lump }
 import ../rules/queue { Length }
 import ../rules/samples { morning_after, small_morning, three_pears }
 import ../rules/vase { Vase, cylinder }
@@ -61,6 +62,13 @@ test "the parade has what was shown, and an arrow to each return" {
   // The moon jar's goes from the second vase, at 320, to the seventh, at 1920.
   arrow = tab.attribute(css(".arrow:nth-of-type(2)"), "d") else ""
   expect arrow.starts_with("M 360 -430 ") and arrow.contains(" 1880 -430 ")
+}
+
+test "the parade has room for the arrow to a vase that came back late" {
+  morning = Morning(0, Antique.all.list() + [:gourd, :amphora])
+  tab = open_morning(morning_after(14, morning, made: lump))
+  top = tab.bounding_box(css(".parade svg")).y
+  expect tab.bounding_boxes(css(".parade .arrow")).map(arrow => arrow.y >= top) == [true, true]
 }
 
 test "the shelves give the strongest habit's measure, until another is chosen" {

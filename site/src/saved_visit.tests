@@ -1,14 +1,62 @@
-// The clay on the wheel is for the vase that was shown, even when the morning's saves are lost.
-import test_tabs { BrowserTab, css, wait }
+// The clay outlasts its tab. It and the look count only for the vase that was shown, even when the
+// morning's own saves are lost.
+import test_tabs { BrowserTab, css, open_tab, wait }
 import ./helpers {
-  clay_in, drawn_vase, make_copy, open_distant_tab, open_morning, saved_text, take_a_look, wheel,
+  at_the_wheel, clay_in, drawn_vase, make_copy, open_distant_tab, open_morning, pull_bump, reshape,
+  saved_text, take_a_look, wheel,
 }
 import ./rules/clay { lump }
 import ./rules/morning { Morning }
-import ./rules/samples { morning_after, pear_first }
+import ./rules/samples { morning_after, pear_first, three_pears }
 import ./rules/vase { Vase, cylinder }
 
 with test_tabs
+
+type Work = pull | trace | knob | keys | smooth | undo | redo
+
+test "whatever was last done to the clay is there in the next tab to be opened" {
+  set_time_limit(120s)
+  var tab = at_the_wheel(three_pears())
+  for work in Work.all {
+    match work {
+      :pull => pull_bump(tab)
+      :trace => {
+        tab.click("Trace")
+        reshape(tab, (30.0, -290.0), (50.0, -200.0))
+      }
+      :knob => reshape(tab, (0.0, -322.0), (0.0, -359.0))
+      :keys => tab.press("left")
+      :smooth => tab.click("Smooth")
+      :undo => for key in ["left", "left", "ctrl+z"] { tab.press(key) }
+      :redo => for key in ["left", "ctrl+z", "ctrl+shift+z"] { tab.press(key) }
+    }
+
+    left = clay_in(tab)
+    tab.close()
+    tab = open_tab("/")
+    expect tab.is_visible(wheel) and clay_in(tab) == left
+  }
+}
+
+test "a second tab that isn't touched leaves the first one's clay alone" {
+  first = at_the_wheel(three_pears())
+  second = open_tab("/")
+  made = pull_bump(first)
+  expect clay_in(second) == made
+  first.reload()
+  expect first.is_visible(wheel) and clay_in(first) == made
+}
+
+test "clay that was left on the wheel isn't offered to another customer, or in another morning" {
+  tab = at_the_wheel(three_pears())
+  make_copy(tab, ["left"])
+  tab.reload()
+  expect tab.is_visible("Show me")
+  tab.store(:local, "morning", saved_text(Morning(7, [:gourd, :plum, :drum, :gourd, :plum])))
+  tab.reload()
+  take_a_look(tab)
+  expect clay_in(tab) == lump
+}
 
 // Storage that's nearly full has no room for a longer morning, but still takes the look and the
 // clay, which replace others of their size. So a reload finds those, and an earlier morning.

@@ -22,6 +22,17 @@ fn expect_look_of(tab: BrowserTab, time: Duration) {
   expect tab.is_visible(wheel) and not has_vase(tab)
 }
 
+test "a vase is in the page for three seconds, and neither before nor after" {
+  tab = open_morning(small_morning())
+  expect tab.count(css(".stage .body")) == 0
+  tab.click("Show me")
+  wait(2.8s)
+  expect drawn_vase(tab, ".stage .body") == Antique.pear.vase()
+  wait(0.2s)
+  expect drawn_vase(tab, ".stage .body") == lump
+  expect tab.is_disabled("Hand it over") and not tab.is_visible("Show me")
+}
+
 test "a look waits while its tab is hidden" {
   tab = open_morning(small_morning())
   tab.click("Show me")

@@ -7,7 +7,6 @@ import ./helpers {
 }
 import ./rules/antiques { Antique }
 import ./rules/clay { lump }
-import ./rules/morning { Morning }
 import ./rules/samples { morning_after, thistle_first, three_pears }
 import ./rules/vase { Vase, cylinder }
 
@@ -180,13 +179,6 @@ test "noon and the book show a morning as it was served, with the glazes that we
   turn_to(tab, "Kiln")
   open_noon(tab, 1)
   expect_noon_of(tab, visits)
-}
-
-test "the parade has room for the arrow to a vase that came back late" {
-  morning = Morning(0, Antique.all.list() + [:gourd, :amphora])
-  tab = open_morning(morning_after(14, morning, made: lump))
-  top = tab.bounding_box(css(".parade svg")).y
-  expect tab.bounding_boxes(css(".parade .arrow")).map(arrow => arrow.y >= top) == [true, true]
 }
 
 test "another tab follows to the new customer, and has no second chance" {

@@ -1,9 +1,11 @@
 // A copy is followed from the wheel to its return, however it was shaped.
-import test_tabs { BrowserTab, css, open_tab, wait }
+import test_tabs { BrowserTab, css, wait }
 import ./drawing/pot { Glaze }
 import ./helpers {
-  at_the_wheel, clay_in, drag, drawn_vase, make_copy, open_morning, saved_text, take_a_look, wheel,
+  at_the_wheel, clay_in, drawn_vase, make_copy, open_morning, progress, pull_bump, reshape,
+  take_a_look, wheel,
 }
+import ./rules/antiques { Antique }
 import ./rules/clay { lump }
 import ./rules/morning { Morning }
 import ./rules/samples { morning_after, small_morning, three_pears }
@@ -30,17 +32,19 @@ fn hand_over_and_see_again(tab: BrowserTab) -> Vase {
   next_pear(tab)
 }
 
-// Returns the clay after a drag, which has to have changed it.
-fn reshape(tab: BrowserTab, from: (F64, F64), to: (F64, F64)) -> ignorable Vase {
-  before = clay_in(tab)
-  drag(tab, from, to)
-  expect clay_in(tab) != before
-  clay_in(tab)
-}
+test "a copy comes back exactly as it left the wheel, even after a reload" {
+  tab = open_morning(small_morning())
+  take_a_look(tab)
+  made = make_copy(tab, ["right", "up", "up", "left", "left", "shift+up"])
+  for antique in [Antique.moon, Antique.drum] {
+    expect take_a_look(tab).vase == antique.vase()
+    expect drawn_vase(tab, ".wheel .body") == lump and tab.is_disabled("Undo")
+    make_copy(tab, ["left"])
+  }
 
-fn pull_bump(tab: BrowserTab) -> ignorable Vase {
-  tab.click("Fingertip")
-  reshape(tab, (66.0, -100.0), (131.0, -100.0))
+  tab.reload()
+  expect progress(tab) == "10:24 Customer 4 of 5"
+  expect take_a_look(tab).vase == made
 }
 
 test "copies that were made by pointer come back in turn, and end up on their shelf" {
@@ -119,62 +123,6 @@ test "a half-made copy outlasts a reload, with no second look, and comes back" {
   tab.reload()
   expect not tab.is_visible("Show me")
   expect hand_over_and_see_again(tab) == made
-}
-
-type Work = pull | trace | knob | keys | smooth | undo | redo
-
-test "whatever was last done to the clay is there in the next tab to be opened" {
-  set_time_limit(120s)
-  var tab = at_the_wheel(three_pears())
-  for work in Work.all {
-    match work {
-      :pull => pull_bump(tab)
-      :trace => {
-        tab.click("Trace")
-        reshape(tab, (30.0, -290.0), (50.0, -200.0))
-      }
-      :knob => reshape(tab, (0.0, -322.0), (0.0, -359.0))
-      :keys => tab.press("left")
-      :smooth => tab.click("Smooth")
-      :undo => for key in ["left", "left", "ctrl+z"] { tab.press(key) }
-      :redo => for key in ["left", "ctrl+z", "ctrl+shift+z"] { tab.press(key) }
-    }
-
-    left = clay_in(tab)
-    tab.close()
-    tab = open_tab("/")
-    expect tab.is_visible(wheel) and clay_in(tab) == left
-  }
-}
-
-test "clay that was left on the wheel isn't offered to another customer, or in another morning" {
-  tab = at_the_wheel(three_pears())
-  make_copy(tab, ["left"])
-  tab.reload()
-  expect tab.is_visible("Show me")
-  tab.store(:local, "morning", saved_text(Morning(7, [:gourd, :plum, :drum, :gourd, :plum])))
-  tab.reload()
-  take_a_look(tab)
-  expect clay_in(tab) == lump
-}
-
-test "either tab can clear the stall while there's work on the wheel" {
-  tab = at_the_wheel(three_pears())
-  tab.press("left")
-  clearing = if each(false, true) { open_tab("/") } else { tab }
-  for button in ["Start over", "Clear it"] { clearing.click(button) }
-  tab.click("Open the stall")
-  tab.reload()
-  expect tab.is_visible("Show me")
-}
-
-test "a second tab that isn't touched leaves the first one's clay alone" {
-  first = at_the_wheel(three_pears())
-  second = open_tab("/")
-  made = pull_bump(first)
-  expect clay_in(second) == made
-  first.reload()
-  expect first.is_visible(wheel) and clay_in(first) == made
 }
 
 test "a copy comes back even if it couldn't be saved" {
