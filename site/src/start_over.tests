@@ -3,7 +3,7 @@ import test_tabs { open_tab, wait }
 import ./book/steps { key_of, open_with }
 import ./helpers { at_the_wheel, open_morning, progress, saved_text }
 import ./rules/morning { Morning }
-import ./rules/samples { entry_of, short_morning, small_morning, taller, three_pears }
+import ./rules/samples { entry_of, small_morning, three_pears, todays_noon }
 
 with test_tabs
 
@@ -38,7 +38,7 @@ test "either tab can clear the stall while there's work on the wheel" {
 }
 
 test "starting another morning warns if this one has left the book, even unheard" {
-  signed = entry_of("Kiln", 1, short_morning(9, taller))
+  signed = entry_of("Kiln", 1, todays_noon())
   tab = open_with([signed], signed.morning)
   tab.store(:local, key_of(signed), none, is_heard: false)
   tab.click("Start another morning")
@@ -46,7 +46,7 @@ test "starting another morning warns if this one has left the book, even unheard
 }
 
 test "a signed noon that has fallen behind doesn't clear the next morning" {
-  signed = entry_of("Kiln", 1, short_morning(9, taller))
+  signed = entry_of("Kiln", 1, todays_noon())
   tab = open_with([signed], signed.morning)
   next = saved_text(Morning.deal(:short, 1))
   tab.store(:local, "morning", next, is_heard: false)

@@ -1,7 +1,7 @@
 import test_tabs { css, open_tab }
 import ../rules/samples { entry_of, full_morning, short_morning, steady, taller }
 import ./steps {
-  cards_in, heading, key_of, move_morning, open_book, open_kiln, open_noon, open_with, potters_in,
+  cards_in, heading, key_of, move_morning, open_kiln, open_noon, open_with, potters_in,
   remove_morning, saved_entries, saved_names, sign_as, signer, turn_to,
 }
 
@@ -42,20 +42,6 @@ test "a moved morning keeps its date and vases, and a potter with no mornings go
 
   remove_morning(tab, 1)
   expect potters_in(tab) == ["ash 1 morning · 31.6 cm"] and tab.is_focused(css("h1"))
-}
-
-test "a potter's first spelling outlasts an older morning's arrival, and their own first's removal" {
-  tab = open_book([
-    entry_of("ash", 1, short_morning(1, taller)),
-    entry_of("Kiln", 2, short_morning(2, taller)),
-  ])
-  turn_to(tab, "ash")
-  move_morning(tab, 1, " KILN ")
-  expect potters_in(tab) == ["Kiln 2 mornings · 28.3 cm"]
-  turn_to(tab, "Kiln")
-  remove_morning(tab, 2)
-  move_morning(tab, 1, "kiln")
-  expect saved_names(tab) == ["Kiln"] and tab.count(css("dialog")) == 0
 }
 
 test "a move to a bad name, or with storage full, says why and changes nothing" {

@@ -3,7 +3,7 @@ import json
 import test_tabs { BrowserTab, css, open_tab, wait }
 import ../helpers { make_copy, open_distant_tab, open_morning, saved_text, take_a_look, wheel }
 import ../rules/morning { Morning }
-import ../rules/samples { all_tall, entry_of, other_ending }
+import ../rules/samples { all_tall, entry_of, other_ending, todays_noon }
 import ./steps {
   key_of, open_with, remove_morning, saved_entries, saved_names, sign_as, signer, turn_to,
 }
@@ -119,4 +119,12 @@ test "a tab that hasn't heard that an ending has left the book doesn't bring it 
   tab.store(:local, "morning", saved_text(other_ending()))
   expect tab.stored(:local, "morning") == saved_text(other_ending())
   expect tab.is_visible("Sign the book")
+}
+
+test "a tab that hasn't heard of a signature can't sign that morning again" {
+  tab = open_with([], todays_noon())
+  signed = entry_of("Kiln", 1, todays_noon())
+  tab.store(:local, key_of(signed), json.encode(signed), is_heard: false)
+  sign_as(tab, "ash")
+  expect signer(tab) == "Kiln" and saved_entries(tab) == [signed]
 }

@@ -9,7 +9,7 @@ fn book_of(entries: [Entry]) -> Book {
 
 fn potter_in(book: Book, name: Str) -> Potter { book.potter(name) else panic("no such potter") }
 
-test "a morning is signed once, in the potter's first spelling" {
+test "a morning is signed once, in the spelling of its potter's earliest morning" {
   first = entry_of("Kiln", 1, short_morning(1, taller))
   book = book_of([first, first])
   expect book.entries == [first]
@@ -76,12 +76,9 @@ test "an entry for an unfinished morning isn't read" {
   expect json.try_decode<Entry>(saved) is none
 }
 
-test "a morning has the id that it was saved under" {
-  expect id_of(short_morning(7, taller)) == "7-2610846821"
-}
-
-test "a morning in which nobody was sent away has the id that older pages gave it" {
-  expect id_of(short_morning(1, taller)) == "1-2610846821"
+test "a morning in which nobody was sent away has the checksum that it had before I missed it" {
+  seed = u32(each(1, 7))
+  expect id_of(short_morning(seed, taller)) == "{seed}-2610846821"
 }
 
 test "a morning is damaged if it no longer says who was sent away" {

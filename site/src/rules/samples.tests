@@ -89,6 +89,9 @@ pub fn morning_of(seed: u32, changes: [Int]) -> Morning {
 pub fn short_morning(seed: u32, change: Int) -> Morning { morning_of(seed, [change; 3]) }
 pub fn full_morning(seed: u32, change: Int) -> Morning { morning_of(seed, [change; 5]) }
 
+// The morning that has just ended, in the tests of signing. Earlier ones have lower seeds.
+pub fn todays_noon() -> Morning { short_morning(9, taller) }
+
 // Day 1 is the first of October 2026.
 pub fn entry_of(name: Name, day: Int, morning: Morning) -> Entry {
   eve = time.parse("2026-09-30T12:00:00Z") else panic("that's a moment")
