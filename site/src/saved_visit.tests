@@ -3,14 +3,28 @@
 import test_tabs { BrowserTab, css, open_tab, wait }
 import ./helpers {
   at_the_wheel, clay_in, drawn_vase, make_copy, open_distant_tab, open_morning, pull_bump, reshape,
-  saved_text, take_a_look, wheel,
+  saved_text, saves_of, take_a_look, wheel,
 }
 import ./rules/clay { lump }
 import ./rules/morning { Morning }
-import ./rules/samples { morning_after, pear_first, three_pears }
+import ./rules/samples { morning_after, pear_first, thistle_first, three_pears }
 import ./rules/vase { Vase, cylinder }
 
 with test_tabs
+
+test "the look, the clay and the morning are saved in the words that other versions read" {
+  tab = at_the_wheel(thistle_first(seed: 1))
+  tab.click("I missed it")
+  take_a_look(tab)
+  tab.press("shift+up")
+  [("draft", some(draft)), ("last_look", some(look)), ("morning", some(morning))] =
+    saves_of(tab) else panic("there are three saves")
+  expect look == `{"visit":{"seed":1,"turn":1,"morning_id":"1-2647204123"}}`
+  expect draft.starts_with(
+    `{"draft":{"seed":1,"turn":1,"morning_id":"1-2647204123","clay":{"height":3000,`
+  )
+  expect morning.ends_with(`"copies":[],"miss":{"left_at":0,"back_at":2}},"is_older_save":false}`)
+}
 
 type Work = pull | trace | knob | keys | smooth | undo | redo
 

@@ -3,7 +3,7 @@ import test_tabs { BrowserTab, css, open_tab, wait }
 import ./book/steps { open_noon, sign_as, turn_to }
 import ./helpers {
   Sight, at_the_wheel, clay_in, customer_in, drag, make_copy, open_distant_tab, open_morning,
-  pass_saves, progress, saved_text, saves_of, sight_of, take_a_look, text_of,
+  pass_saves, progress, saved_text, saves_of, sight_of, take_a_look, text_of, wheel,
 }
 import ./rules/antiques { Antique }
 import ./rules/clay { lump }
@@ -140,6 +140,23 @@ test "the last customer can't come back, and is served as usual" {
   expect tab.stored(:local, "morning") == saved_text(morning_after(11, thistle_first()))
   make_copy(tab, ["left"])
   expect tab.is_visible("You've been copying yourself.")
+}
+
+test "a customer's refusal stands until a reload or their thanks, and can be had again" {
+  refusal = "I'm sorry, I can't come back today."
+  tab = at_the_wheel(morning_after(11, thistle_first(seed: 1)))
+  tab.click(missed_it)
+  expect text_of(tab, ".speech") == refusal
+  tab.press("shift+up")
+  expect text_of(tab, ".speech") == refusal
+  tab.reload()
+  expect tab.is_visible(wheel)
+  expect text_of(tab, ".speech") == "I'm taking up juggling. Could you make one just like it?"
+  for button in ["Undo", missed_it] { tab.click(button) }
+  expect text_of(tab, ".speech") == refusal
+  tab.press("left")
+  tab.click("Hand it over")
+  expect text_of(tab, ".speech") == "Splendid. Keep the change."
 }
 
 test "after a customer who can't come back, the next can still be sent away" {

@@ -1,9 +1,9 @@
 import test_tabs { css }
-import ../helpers { make_copy, take_a_look }
+import ../helpers { make_copy, saved_text, take_a_look }
 import ../rules/samples { entry_of, full_morning, short_morning, taller }
 import ./steps {
   cards_in, key_of, open_noon, open_with, potters_in, remove_morning, saved_entries, sign_as,
-  signer, turn_to,
+  signer, tags_in, turn_to,
 }
 
 with test_tabs
@@ -67,4 +67,19 @@ test "a book of 100 full mornings opens, and refuses another until one has been 
   tab.click("Back to noon")
   sign_as(tab, "ash")
   expect signer(tab) == "ash" and saved_entries(tab)[..99] == entries[..99]
+}
+
+test "a damaged morning isn't one of the 100, and keeps its notice in a full book" {
+  set_time_limit(180s)
+  entries = List.filled_by(99, day => entry_of("Kiln", day, short_morning(u32(day), taller)))
+  tab = open_with(entries, short_morning(99, taller))
+  tab.store(:local, "book/1-1", "[null")
+  sign_as(tab, "ash")
+  expect signer(tab) == "ash"
+  tab.store(:local, "morning", saved_text(short_morning(100, taller)))
+  sign_as(tab, "ash")
+  expect tab.has_text(css(".refusal"), "The book is full")
+  for button in ["Cancel", "Open the book"] { tab.click(button) }
+  expect tags_in(tab) == ["ash 1", "Kiln 99"]
+  expect tab.is_visible("1 damaged morning has been left out of the book.")
 }

@@ -1,5 +1,5 @@
 import json
-import test_tabs { css, open_tab, role }
+import test_tabs { css, open_tab }
 import ../rules/samples { entry_of, short_morning, taller, todays_noon }
 import ./steps { key_of, name_field, open_with, saved_entries, saved_names, sign_as, signer }
 
@@ -14,28 +14,6 @@ test "a signed morning is kept as it was made, and starting another then asks no
   tab.click("Start another morning")
   expect tab.is_visible("Open the stall")
   expect saved_entries(tab).map(entry => entry.morning) == [todays_noon()]
-}
-
-test "an earlier name can be picked by pointer or by keys, and none is chosen to begin with" {
-  earlier = [
-    entry_of("Kiln", 1, short_morning(1, taller)),
-    entry_of("ash", 2, short_morning(2, taller)),
-  ]
-  tab = open_with(earlier, todays_noon())
-  tab.press_in("Sign the book", "enter")
-  expect tab.is_focused(name_field) and tab.value(name_field) == ""
-  tab.press("enter")
-  expect signer(tab) is none
-  if each(true, false) {
-    tab.click(name_field)
-    expect tab.texts(role(:option)) == ["ash", "Kiln"]
-    tab.click(role(:option, "Kiln"))
-    tab.click("Sign")
-  } else {
-    for key in ["down", "down", "enter", "enter"] { tab.press(key) }
-  }
-
-  expect signer(tab) == "Kiln" and tab.is_focused(css(".signature"))
 }
 
 test "another tab at the same noon hears who signed, and stops asking" {

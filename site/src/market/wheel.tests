@@ -48,6 +48,14 @@ test "the down keys lower the hand and the lip" {
   expect clay_in(tab).height == 2800 and clay_in(tab).radii[11] == 610
 }
 
+test "an arrow with Ctrl, Alt or Meta leaves the clay alone, and the hand stops at the lip" {
+  tab = at_the_wheel(none)
+  for key in ["ctrl+right", "alt+up", "meta+right", "ctrl+shift+up"] { tab.press(key) }
+  expect clay_in(tab) == lump and tab.is_disabled("Undo")
+  for key in List.filled(20, "up") + ["down", "right"] { tab.press(key) }
+  expect clay_in(tab).radii[23..] == [710, 707]
+}
+
 test "the arrows still shape the clay after a tool is chosen" {
   tab = at_the_wheel(none)
   tab.press_in("Fingertip", "enter")

@@ -1,9 +1,9 @@
 import test_tabs { BrowserTab, css, open_tab, role, wait }
-import ../helpers { drawn_vase, make_copy, open_morning, saved_text, take_a_look }
+import ../helpers { drawn_vase, make_copy, open_morning, saved_text, sight_of, take_a_look }
 import ../rules/antiques { Antique }
 import ../rules/clay { lump }
 import ../rules/queue { Length }
-import ../rules/samples { morning_after, small_morning, three_pears }
+import ../rules/samples { morning_after, small_morning, thistle_first, three_pears }
 import ../rules/vase { Vase, cylinder }
 
 with test_tabs
@@ -62,6 +62,14 @@ test "the parade has what was shown, and an arrow to each return" {
   // The moon jar's goes from the second vase, at 320, to the seventh, at 1920.
   arrow = tab.attribute(css(".arrow:nth-of-type(2)"), "d") else ""
   expect arrow.starts_with("M 360 -430 ") and arrow.contains(" 1880 -430 ")
+}
+
+test "each family's arrows have a color, and only the first and twelfth vases share a glaze" {
+  tab = open_morning(morning_after(12, thistle_first(seed: 1)))
+  colors = List.filled_by(6, i => tab.attribute(css(".arrow:nth-of-type({i + 1})"), "stroke"))
+  expect colors == ["#f2957f", "#f2957f", "#7fcfd0", "#7fcfd0", "#ffd977", "#ffd977"]
+  glazes = List.filled_by(12, turn => sight_of(tab, "#parade-{turn}").glaze)
+  expect glazes[0] == "#2f5d9e" and glazes[11] == "#2f5d9e" and Set.of(glazes).size == 11
 }
 
 test "the parade has room for the arrow to a vase that came back late" {
