@@ -57,7 +57,11 @@ pub fn open_stall(length: Length) {
   replace_morning(none, ledger.book.deal_another(length, u32.wrap(Random.below(1 << 32))))
 }
 
-live signed_ending = if @today is some(morning) { ledger.book.ending_of(morning) } else { none }
+live signed_ending = if @today is some(morning) {
+  ledger.book.entry_for(morning)?.morning
+} else {
+  none
+}
 
 // A morning that's in the book is over, and ended as it did there. Its own save may be behind, if
 // storage was full, so this saves it again.
@@ -76,7 +80,7 @@ pub action ask_to_start_over() {
   skip if running
 
   asked_about = @today
-  is_in_book = asked_about is some(morning) and morning.is_over() and ledger.is_signed(morning)
+  is_in_book = asked_about is some(morning) and is_kept_in_book(morning)
   detail = "The vases that you've made this morning will be lost."
   if is_in_book
       or await dialog.confirm(
@@ -88,6 +92,13 @@ pub action ask_to_start_over() {
     start_visit()
     replace_morning(asked_about, none)
   }
+}
+
+fn is_kept_in_book(morning: Morning) -> Bool {
+  if not morning.is_over() { return false }
+
+  ledger.read_again()
+  ledger.book.entry_for(morning)?.morning == morning
 }
 
 fn follow_other_tab() {

@@ -4,7 +4,7 @@
 import json
 import locale
 import storage
-import ../rules/book { Book, Entry, Potter, id_of }
+import ../rules/book { Book, Entry, Potter }
 import ../rules/morning { Morning }
 import ../rules/names { read_name }
 import ../rules/refusal { Refusal }
@@ -50,11 +50,6 @@ fn book_from(texts: [Saved]) -> Book {
 pub fn read_again() {
   latest = read_saved()
   if latest != @saved { @saved = latest }
-}
-
-pub fn is_signed(morning: Morning) -> Bool {
-  read_again()
-  @book.entry(id_of(morning))?.morning == morning
 }
 
 pub fn sign(morning: Morning, typed: Str) {

@@ -4,7 +4,7 @@ import ../book/bookmark
 import ../book/ledger
 import ../book/signature { Signature }
 import ../game
-import ../rules/book { Entry, id_of }
+import ../rules/book { Entry }
 import ../rules/habits { drifts_of }
 import ../rules/ideal { ideal_of }
 import ../rules/measures { Measure }
@@ -15,7 +15,7 @@ import ./parade { Parade }
 import ./shelves { Shelves }
 
 pub view Noon(morning: Morning) {
-  live entry = ledger.book.entry(id_of(morning))
+  live entry = ledger.book.entry_for(morning)
 
   <Report morning={morning} entry={@entry}>
     view caption() { "12:00 · The stall is closed" }

@@ -1,6 +1,6 @@
 // The stall's book: finished mornings, and the potters who signed them.
-import fnv
 import json { Json }
+import ./checksum { checksum_of }
 import ./habits { Way }
 import ./ideal { ideal_of }
 import ./lasting { Finding, findings_of, going, is_due }
@@ -13,29 +13,15 @@ import ./vase { Vase }
 
 const capacity = 100
 
-// Every tab gives a morning the same id. It's also a checksum, which shows up a saved vase that has
-// been damaged into another valid one. Saved entries depend on it, so it mustn't change.
-pub fn id_of(morning: Morning) -> Text {
-  var bytes = List<u8>()
-  for antique in morning.lineages { bytes.extend(antique.name) }
-  for made in morning.copies {
-    bytes.put_le16(u16(made.height))
-    for radius in made.radii { bytes.put_le16(u16(radius)) }
-  }
-
-  // This decides the glazes and the customers. A morning without one has the id that it always had.
-  if morning.miss is some(miss) { bytes.extend("{miss.left_at}-{miss.back_at}") }
-
-  "{morning.seed}-{fnv.hash_32(bytes)}"
-}
-
+// One ending of a morning, as it was signed.
 pub data Entry { key id: Text, name: Name, signed_at: Moment, morning: Morning }
-  where morning.is_over() and id == id_of(morning)
+  where morning.is_over() and id == checksum_of(morning)
 
 pub Entry is Json { is_saved = true }
 
 pub type Book { pub readonly entries: List<Entry> }
-  // No ending is in the book twice. Older pages could sign several of one morning, and those stay.
+  // No ending is in the book twice. Pages from before second endings were refused could sign
+  // several of one morning, and those stay.
   claim every later in 0..@entries.size {
     every earlier in 0..later { @entries[earlier].morning != @entries[later].morning }
   }
@@ -47,23 +33,28 @@ pub fn Book.new() -> Book { Book { entries: [] } }
 
 pub fn Book.entry(self, id: Str) -> Entry? { @entries.first_where(entry => entry.id == id) }
 
-// The ending that a morning was signed with. If there are several, its own comes first.
-pub fn Book.ending_of(self, morning: Morning) -> Morning? {
+// The entry that a morning is signed in, however it ended there, or none if it's unsigned. If there
+// are several, the one with its own ending comes first.
+pub fn Book.entry_for(self, morning: Morning) -> Entry? {
   claim match result {
-    some(ending) => ending.is_same_morning(morning) and @entries.any(it => it.morning == ending)
+    some(signed) => signed.morning.is_same_morning(morning) and @entries.has(signed)
     none => every entry in @entries { not entry.morning.is_same_morning(morning) }
   }
 
-  if @entries.any(entry => entry.morning == morning) { return morning }
-  @entries.first_where(entry => entry.morning.is_same_morning(morning))?.morning
+  claim every entry in @entries {
+    if entry.morning == morning { result == entry }
+  }
+
+  if @entries.first_where(entry => entry.morning == morning) is some(own) { return own }
+  @entries.first_where(entry => entry.morning.is_same_morning(morning))
 }
 
 // Deals a morning that can't be taken for one that's in the book.
 pub fn Book.deal_another(self, length: Length, seed: u32) -> Morning {
-  claim @ending_of(result) is none
+  claim @entry_for(result) is none
 
   var morning = Morning.deal(length, seed)
-  while @ending_of(morning) is not none { morning = Morning.deal(length, morning.seed +% 1) }
+  while @entry_for(morning) is not none { morning = Morning.deal(length, morning.seed +% 1) }
   morning
 }
 
@@ -110,7 +101,9 @@ pub fn Book.signed(self, morning: Morning, name: Name, now: Moment) -> Entry {
   require morning.is_over()
 
   claim succeeds
-    == (@ending_of(morning) is none and @entry(id_of(morning)) is none and @entries.size < 100)
+    == (@entry_for(morning) is none
+      and @entry(checksum_of(morning)) is none
+      and @entries.size < 100)
   claim if succeeds {
     result.morning == morning and result.signed_at == now and result.name == @spelling_of(name)
   }
@@ -122,8 +115,8 @@ pub fn Book.signed(self, morning: Morning, name: Name, now: Moment) -> Entry {
     }
   }
 
-  id = id_of(morning)
-  if @ending_of(morning) is not none or @entry(id) is not none { fail Refusal.already_signed }
+  id = checksum_of(morning)
+  if @entry_for(morning) is not none or @entry(id) is not none { fail Refusal.already_signed }
   if @entries.size >= capacity { fail Refusal.full }
   Entry { id, name: @spelling_of(name), signed_at: now, morning }
 }

@@ -4,8 +4,9 @@ import ./refusal { Refusal }
 
 const longest_name = 20
 
-// A character is what a person sees as one, such as a letter along with its accent. Older pages
-// saved names that are blank, so only `read_name` refuses those.
+// A character is what a person sees as one, such as a letter along with its accent. Pages from
+// before unseen names were refused saved some that are all zero-width, so only `read_name` refuses
+// those.
 pub type Name = Text where 1 <= unicode.grapheme_count(it) <= longest_name
 
 pub fn read_name(typed: Str) -> Name {

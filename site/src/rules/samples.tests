@@ -1,7 +1,8 @@
 // The mornings, families and entries that tests share.
 import time
 import ./antiques { Antique }
-import ./book { Entry, id_of }
+import ./book { Entry }
+import ./checksum { checksum_of }
 import ./clay { lump }
 import ./morning { Family, Link, Morning }
 import ./names { Name }
@@ -95,5 +96,5 @@ pub fn todays_noon() -> Morning { short_morning(9, taller) }
 // Day 1 is the first of October 2026.
 pub fn entry_of(name: Name, day: Int, morning: Morning) -> Entry {
   eve = time.parse("2026-09-30T12:00:00Z") else panic("that's a moment")
-  Entry { id: id_of(morning), name, signed_at: eve + 24h * day, morning }
+  Entry { id: checksum_of(morning), name, signed_at: eve + 24h * day, morning }
 }

@@ -2,14 +2,14 @@
 // morning that goes back to an earlier save can reach that number with another customer or vase.
 // The id covers all that has happened in the morning. Older pages saved none, and read none.
 import json { Json }
-import ./book { id_of }
+import ./checksum { checksum_of }
 import ./morning { Morning }
 
 pub data Visit { seed: u32, number: Int, morning_id: Text? = none }
 pub Visit is Json { number as "turn" }
 
 pub fn visit_in(morning: Morning) -> Visit {
-  Visit { seed: morning.seed, number: morning.visit(), morning_id: id_of(morning) }
+  Visit { seed: morning.seed, number: morning.visit(), morning_id: checksum_of(morning) }
 }
 
 // A visit with no id counts only while the morning is as an older page saved it.
