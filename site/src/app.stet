@@ -3,20 +3,20 @@ import widgets/shortcuts { Command }
 import ./book/bookmark
 import ./book/ledger
 import ./book/pages { Pages }
-import ./draft
 import ./game
-import ./last_look
 import ./market/potter
 import ./market/stall { Stall }
 import ./market/welcome { Welcome }
 import ./market/wheel
 import ./noon/noon { Noon }
+import ./saved_morning
+import ./saved_visit
 
-// Only code that checks for another tab's work may save a morning.
+// Nothing else may write to storage: not to the morning, its clay or its look, and not to the book.
 claim never uses Storage.set except [
-  game.replace_morning,
-  draft.keep,
-  last_look.keep,
+  saved_morning.replace,
+  saved_visit.keep_clay,
+  saved_visit.keep_look,
   ledger.sign,
   ledger.withdraw_if_second,
   ledger.move,
@@ -47,7 +47,7 @@ fn press_key(event: KeyEvent) {
 
 view Page() {
   <div class="light" on.keydown={press_key(event)}>
-    match game.today {
+    match saved_morning.today {
       _ if bookmark.is_open => <Pages/>
       none => <Welcome/>
       some(morning) if game.is_under_way => <Stall morning={morning}/>

@@ -116,9 +116,9 @@ test "a finished morning with one family or none leads to the first screen, and 
   customers = each(4, 2, 0)
   (queue, copies) =
     (json.encode(lineages[..customers].list()), json.encode(List.filled(customers, lump)))
-  saved = "\{\"morning\":\{\"seed\":0,\"lineages\":{queue},\"copies\":{copies}}}"
-  tab = open_saved(saved)
+  text = "\{\"morning\":\{\"seed\":0,\"lineages\":{queue},\"copies\":{copies}}}"
+  tab = open_saved(text)
   tab.click("Open the stall")
   expect progress(tab) == "8:00 Customer 1 of 12"
-  expect tab.stored(:local, "morning.unread") == saved
+  expect tab.stored(:local, "morning.unread") == text
 }

@@ -125,14 +125,14 @@ test "however else the morning goes, a look and its clay count only for that cus
   tab = open_morning(lost)
   take_a_look(tab)
   tab.press("right")
-  clay = clay_in(tab)
+  made = clay_in(tab)
   for other in histories().filter(it => request_in(it) != request_in(lost)) {
     tab.store(:local, "morning", saved_text(other))
     expect tab.is_visible("Ready to look?")
   }
 
   reload_at(tab, saved_text(lost))
-  expect tab.is_visible(wheel) and clay_in(tab) == clay
+  expect tab.is_visible(wheel) and clay_in(tab) == made
 }
 
 test "I missed it still works when a tab that's ahead, and unsaved, has saved its own look" {

@@ -4,6 +4,7 @@ import tab
 import widgets/dialog
 import ../game
 import ../rules/book { Entry }
+import ../saved_morning
 import ./ledger
 
 var was_opened = false
@@ -19,7 +20,7 @@ pub fn open_potter(name: Str) { turn_to(name, none) }
 pub fn open_noon(chosen: Entry) { turn_to(chosen.name, chosen.id) }
 
 fn turn_to(take name: Text?, take id: Text?) {
-  catch_up()
+  read_morning_and_book_again()
   @was_opened = not game.is_under_way
   @potter_name = name
   @entry_id = id
@@ -35,8 +36,8 @@ pub action ask_to_open() {
   if await dialog.confirm("Open the book?", detail: detail, accept: "Open it") { open_front() }
 }
 
-fn catch_up() {
-  game.read_again()
+fn read_morning_and_book_again() {
+  saved_morning.read_again()
   ledger.read_again()
 }
 
@@ -44,7 +45,7 @@ task wake_up {
   run while @is_open
   restart on tab.visible
 
-  catch_up()
+  read_morning_and_book_again()
 }
 
 // A page that has gone doesn't come back by itself if it's signed again.

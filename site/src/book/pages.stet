@@ -1,8 +1,8 @@
 // The stall's book, open at its bookmark.
 import icons { Icon }
 import locale
-import ../game
 import ../noon/noon { Report }
+import ../saved_morning
 import ./bookmark
 import ./front { Front }
 import ./ledger
@@ -12,7 +12,7 @@ pub view Pages() {
   <nav aria-label="The book">
     <button class="plain" on.click={bookmark.close()}>
       <Icon name={icons.arrow_left}/>
-      if game.today is none { "Back to the market" } else { "Back to noon" }
+      if saved_morning.today is none { "Back to the market" } else { "Back to noon" }
     </button>
     if bookmark.entry is some(entry) {
       <button class="plain" on.click={bookmark.open_potter(entry.name)}>"The potter's page"</button>
