@@ -4,7 +4,7 @@ import ./book/bookmark
 import ./book/ledger
 import ./book/pages { Pages }
 import ./game
-import ./market/potter
+import ./market/shaping
 import ./market/stall { Stall }
 import ./market/welcome { Welcome }
 import ./market/wheel
@@ -40,8 +40,8 @@ fn press_key(event: KeyEvent) {
 
   wheel.press_key(event)
   match @listener.press(event, wheel_shortcuts) else return {
-    :undo => potter.step_back()
-    :redo => potter.step_forward()
+    :undo => shaping.step_back()
+    :redo => shaping.step_forward()
   }
 }
 

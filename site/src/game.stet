@@ -2,7 +2,7 @@
 import tab
 import widgets/dialog
 import ./book/ledger
-import ./market/potter
+import ./market/shaping
 import ./rules/clay { lump }
 import ./rules/morning { Morning }
 import ./rules/queue { Length }
@@ -115,7 +115,7 @@ fn end_look() {
   if is_look_still_due() { saved_visit.keep_look() }
 }
 
-live has_own_clay = @phase == :shaping and potter.has_been_worked
+live has_own_clay = @phase == :shaping and shaping.has_been_worked
 
 // This is the only way to the wheel, whichever tab gave the look. The wheel then follows the saved
 // clay until it's touched here.
@@ -123,22 +123,22 @@ task bring_clay {
   run while @phase != :thanking and not @has_own_clay
   restart on @phase, saved_visit.clay
 
-  potter.take_up(saved_visit.clay else return)
+  shaping.take_up(saved_visit.clay else return)
   @phase = :shaping
 }
 
 task keep_draft {
   run while @has_own_clay
-  restart on potter.settled
+  restart on shaping.settled
 
-  saved_visit.keep_clay(potter.settled)
+  saved_visit.keep_clay(shaping.settled)
 }
 
 pub action hand_over() {
   skip if running
 
   var morning = saved_morning.today else return
-  if morning.hand_over(@turn, potter.shape)
+  if morning.hand_over(@turn, shaping.shape)
       and saved_morning.replace(saved_morning.today, morning) {
     @phase = :thanking
     await sleep(farewell)
@@ -153,7 +153,7 @@ pub fn send_away() {
   if not saved_visit.read_again_with_morning() { return }
 
   // If a tab that's ahead has saved over this visit's look, there's only the clay that's here.
-  clay = if @has_own_clay { potter.shape } else { saved_visit.clay else potter.shape }
+  clay = if @has_own_clay { shaping.shape } else { saved_visit.clay else shaping.shape }
   if clay != lump { return }
 
   var morning = seen

@@ -5,7 +5,7 @@ import ../drawing/scenery { Scenery }
 import ../game
 import ../rules/morning { Morning }
 import ./customers { customer_at }
-import ./potter
+import ./shaping
 import ./stand { Stand }
 import ./tools { Tools }
 import ./visitor { Visitor }
@@ -45,7 +45,7 @@ view Stage(morning: Morning) {
     :shaping => <Wheel/>
     :thanking => <svg class="finished" viewBox={frame} role="img" aria-label="Your copy">
       <WheelHead/>
-      <g class="sold"><Pot vase={potter.shape} glaze={:wet_clay}/></g>
+      <g class="sold"><Pot vase={shaping.shape} glaze={:wet_clay}/></g>
     </svg>
   }
 }
@@ -71,11 +71,11 @@ view Panel(has_chance: Bool) {
       <Tools/>
       <div class="endings">
         if has_chance {
-          <button disabled={not potter.is_untouched} on.click={game.send_away()}>
+          <button disabled={not shaping.is_untouched} on.click={game.send_away()}>
             "I missed it"
           </button>
         }
-        <button class="primary" disabled={potter.is_untouched} on.click={game.hand_over()}>
+        <button class="primary" disabled={shaping.is_untouched} on.click={game.hand_over()}>
           "Hand it over"
         </button>
       </div>

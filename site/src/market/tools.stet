@@ -1,7 +1,7 @@
 // The buttons beside the wheel.
 import icons { Icon }
 import ../rules/clay { Tool }
-import ./potter
+import ./shaping
 
 // A small picture of what each tool does to a wall.
 table mark_of(tool: Tool) -> Str {
@@ -13,21 +13,21 @@ table mark_of(tool: Tool) -> Str {
 pub view Tools() {
   <div class="tools" role="group" aria-label="Tool">
     for tool in Tool.all {
-      <button class="plain" aria-pressed={tool == potter.tool} on.click={potter.choose(tool)}>
+      <button class="plain" aria-pressed={tool == shaping.tool} on.click={shaping.choose(tool)}>
         <svg viewBox="0 0 24 24" aria-hidden="true"><path d={mark_of(tool)}/></svg>
         {tool.label}
       </button>
     }
   </div>
-  <p class="hint">"{potter.tool.hint} The knob on top sets the height."</p>
+  <p class="hint">"{shaping.tool.hint} The knob on top sets the height."</p>
   <div class="fixes">
-    <button class="ghost small" disabled={potter.is_untouched} on.click={potter.sponge()}>
+    <button class="ghost small" disabled={shaping.is_untouched} on.click={shaping.sponge()}>
       <Icon name={icons.droplets}/>"Smooth"
     </button>
-    <button class="ghost small" disabled={not potter.can_undo} on.click={potter.step_back()}>
+    <button class="ghost small" disabled={not shaping.can_undo} on.click={shaping.step_back()}>
       <Icon name={icons.undo_2}/>"Undo"
     </button>
-    <button class="ghost small" disabled={not potter.can_redo} on.click={potter.step_forward()}>
+    <button class="ghost small" disabled={not shaping.can_redo} on.click={shaping.step_forward()}>
       <Icon name={icons.redo_2}/>"Redo"
     </button>
   </div>

@@ -1,4 +1,4 @@
-// The potter's own stock, for the first screen. None of it is a vase, so there's nothing to study.
+// The stall's own stock, for the first screen. None of it is a vase, so there's nothing to study.
 import ../drawing/paths { x_of, y_of }
 import ../drawing/pot { Glaze, Pot }
 import ../rules/antiques { from_profile }

@@ -1,9 +1,9 @@
-// The potter's wheel, which turns the pointer and the keys into strokes.
+// The wheel, which turns the pointer and the keys into strokes.
 import ../drawing/paths { to_units, x_of, y_of }
 import ../drawing/pot { Pot }
 import ../rules/clay { Grip, Spot }
 import ../rules/vase { lip, millimeter }
-import ./potter
+import ./shaping
 
 // A customer's vase is shown in this frame too, so that both are seen at the same scale.
 const width = 380.0
@@ -29,8 +29,8 @@ fn to_length(units: F64) -> Int {
 }
 
 fn grip_at(spot: Spot) -> Grip {
-  from_knob = max(spot.radius.abs(), (spot.level - potter.shape.height - knob_gap).abs())
-  if from_knob <= knob_reach { :top } else { :wall(potter.tool) }
+  from_knob = max(spot.radius.abs(), (spot.level - shaping.shape.height - knob_gap).abs())
+  if from_knob <= knob_reach { :top } else { :wall(shaping.tool) }
 }
 
 // The page passes on every key while there's clay to shape, wherever the focus is.
@@ -38,12 +38,12 @@ pub fn press_key(event: KeyEvent) {
   if event.alt or event.ctrl or event.meta { return }
 
   match event.key {
-    "ArrowUp" if event.shift => potter.raise(2 * key_step)
-    "ArrowDown" if event.shift => potter.raise(-2 * key_step)
-    "ArrowUp" => potter.move_hand(potter.hand + 1)
-    "ArrowDown" => potter.move_hand(potter.hand - 1)
-    "ArrowRight" => potter.widen(key_step)
-    "ArrowLeft" => potter.widen(-key_step)
+    "ArrowUp" if event.shift => shaping.raise(2 * key_step)
+    "ArrowDown" if event.shift => shaping.raise(-2 * key_step)
+    "ArrowUp" => shaping.move_hand(shaping.hand + 1)
+    "ArrowDown" => shaping.move_hand(shaping.hand - 1)
+    "ArrowRight" => shaping.widen(key_step)
+    "ArrowLeft" => shaping.widen(-key_step)
     else => return
   }
 
@@ -58,25 +58,25 @@ pub view Wheel() {
   fn from_side(spot: Spot) -> Spot { Spot { ..spot, radius: spot.radius * @side } }
 
   fn press(event: PointerEvent) {
-    if event.button != 0 or potter.is_stroking { return }
+    if event.button != 0 or shaping.is_stroking { return }
 
     spot = spot_under(event)
     @pointer = event.id
     @side = if spot.radius < 0 { -1 } else { 1 }
-    potter.begin_stroke(grip_at(spot), from_side(spot))
+    shaping.begin_stroke(grip_at(spot), from_side(spot))
   }
 
   fn move(event: PointerEvent) {
-    if potter.is_stroking and event.id != @pointer { return }
+    if shaping.is_stroking and event.id != @pointer { return }
 
     spot = spot_under(event)
-    potter.continue_stroke(from_side(spot))
-    potter.move_hand(potter.shape.ring_at(spot.level))
+    shaping.continue_stroke(from_side(spot))
+    shaping.move_hand(shaping.shape.ring_at(spot.level))
   }
 
   <svg
     class="wheel"
-    class.stroking={potter.is_stroking}
+    class.stroking={shaping.is_stroking}
     viewBox={frame}
     role="application"
     aria-label="Clay on the wheel"
@@ -85,11 +85,11 @@ pub view Wheel() {
     autofocus
     on.pointerdown={press(event)}
     on.pointermove={move(event)}
-    on.pointerup={if event.id == @pointer { potter.end_stroke() }}
-    on.pointercancel={if event.id == @pointer { potter.cancel_stroke() }}
+    on.pointerup={if event.id == @pointer { shaping.end_stroke() }}
+    on.pointercancel={if event.id == @pointer { shaping.cancel_stroke() }}
   >
     <WheelHead/>
-    <Pot vase={potter.shape} glaze={:wet_clay}/>
+    <Pot vase={shaping.shape} glaze={:wet_clay}/>
     <Handles/>
   </svg>
 }
@@ -102,7 +102,7 @@ pub view WheelHead() {
 }
 
 view Handles() {
-  (x, y) = (x_of(potter.shape, potter.hand), y_of(potter.shape, potter.hand))
+  (x, y) = (x_of(shaping.shape, shaping.hand), y_of(shaping.shape, shaping.hand))
 
   for side in [-1, 1] {
     <g class="handle" transform="translate({x * F64(side)} {y})">
@@ -110,7 +110,7 @@ view Handles() {
       <path d="M -2.5 -3 l -3 3 l 3 3 M 2.5 -3 l 3 3 l -3 3"/>
     </g>
   }
-  <g class="handle knob" transform="translate(0 {y_of(potter.shape, lip) - to_units(knob_gap)})">
+  <g class="handle knob" transform="translate(0 {y_of(shaping.shape, lip) - to_units(knob_gap)})">
     <path d="M 0 14 v 14" stroke-dasharray="1 4"/>
     <circle r="14"/>
     <path d="M -4.5 -3 l 4.5 -4.5 l 4.5 4.5 M -4.5 3 l 4.5 4.5 l 4.5 -4.5"/>
