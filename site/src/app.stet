@@ -11,6 +11,7 @@ import ./market/wheel
 import ./noon/noon { Noon }
 import ./saved_morning
 import ./saved_visit
+import ./visit
 
 // Nothing else may write to storage: not to the morning, its clay or its look, and not to the book.
 claim never uses Storage.set except [
@@ -36,7 +37,7 @@ const wheel_shortcuts: List<Command<Shortcut>> = [
 var listener = shortcuts.Listener()
 
 fn press_key(event: KeyEvent) {
-  if game.phase != :shaping { return }
+  if visit.phase != :shaping { return }
 
   wheel.press_key(event)
   match @listener.press(event, wheel_shortcuts) else return {

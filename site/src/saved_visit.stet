@@ -73,3 +73,6 @@ pub fn read_again_with_morning() -> Bool {
   @saved_look.read_again()
   saved_morning.today == known
 }
+
+// Whether no tab has given this visit's look, or moved on from it, going by the latest saves.
+pub fn is_look_still_due() -> Bool { read_again_with_morning() and @clay is none }

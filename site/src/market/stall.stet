@@ -4,6 +4,8 @@ import ../drawing/pot { Pot, glaze_at }
 import ../drawing/scenery { Scenery }
 import ../game
 import ../rules/morning { Morning }
+import ../start_over
+import ../visit
 import ./customers { customer_at }
 import ./shaping
 import ./stand { Stand }
@@ -19,14 +21,14 @@ pub view Stall(morning: Morning) {
         <b>{morning.time_at(game.turn)}</b>
         " Customer {game.turn + 1} of {morning.customers()}"
       </p>
-      <button class="plain" on.click={game.ask_to_start_over()}>"Start over"</button>
+      <button class="plain" on.click={start_over.ask()}>"Start over"</button>
     </header>
     <Scenery progress={F64(game.turn) / F64(morning.customers())}/>
     <Visitor
       customer={customer_at(morning.seed, morning.arrival_at(game.turn))}
       is_back={morning.miss?.back_at == game.turn}
-      has_declined={game.has_declined}
-      is_served={game.phase == :thanking}
+      has_declined={visit.has_declined}
+      is_served={visit.phase == :thanking}
     />
     <div class="stage"><div><Stage morning={morning}/></div></div>
     <div class="counter"></div>
@@ -37,9 +39,9 @@ pub view Stall(morning: Morning) {
 }
 
 view Stage(morning: Morning) {
-  match game.phase {
+  match visit.phase {
     :asking | :paused(_) | :showing(_) => {
-      vase = if game.phase is :showing(_) { some(morning.shown_at(game.turn)) } else { none }
+      vase = if visit.phase is :showing(_) { some(morning.shown_at(game.turn)) } else { none }
       <Stand vase={vase} glaze={glaze_at(morning.arrival_at(game.turn))}/>
     }
     :shaping => <Wheel/>
@@ -51,13 +53,13 @@ view Stage(morning: Morning) {
 }
 
 view Panel(has_chance: Bool) {
-  match game.phase {
+  match visit.phase {
     :asking => {
       <h2>"Ready to look?"</h2>
       <p>
-        "The cloth comes off for {game.glimpse.ms() / 1000} seconds. After that, it's all from memory."
+        "The cloth comes off for {visit.glimpse.ms() / 1000} seconds. After that, it's all from memory."
       </p>
-      <button class="primary" autofocus on.click={game.ask_to_look()}>
+      <button class="primary" autofocus on.click={visit.ask_to_look()}>
         <Icon name={icons.eye}/>"Show me"
       </button>
     }
@@ -89,19 +91,19 @@ view Panel(has_chance: Bool) {
 
 // The bar reads the look's own clock, since an animation would run on behind a hidden tab.
 view Fuse() {
-  var left = game.look_left()
+  var left = visit.look_left()
 
   task burn {
-    restart on game.phase
+    restart on visit.phase
 
     loop {
-      @left = game.look_left()
-      if game.phase is not :showing(_) { return }
+      @left = visit.look_left()
+      if visit.phase is not :showing(_) { return }
       _ = await Window.next_frame()
     }
   }
 
   <div class="fuse">
-    <div style.width="{100.0 * F64(@left.ms()) / F64(game.glimpse.ms())}%"></div>
+    <div style.width="{100.0 * F64(@left.ms()) / F64(visit.glimpse.ms())}%"></div>
   </div>
 }

@@ -3,12 +3,12 @@ import icons { Icon }
 import ../book/bookmark
 import ../book/ledger
 import ../book/signature { Signature }
-import ../game
 import ../rules/book { Entry }
 import ../rules/habits { drifts_of }
 import ../rules/ideal { ideal_of }
 import ../rules/measures { Measure }
 import ../rules/morning { Morning }
+import ../start_over
 import ./convergence { Convergence }
 import ./findings { Findings }
 import ./parade { Parade }
@@ -25,7 +25,7 @@ pub view Noon(morning: Morning) {
       </button>
     }
     <p>"Now pass it to a friend, and don't tell them."</p>
-    <button class.primary={@entry is not none} on.click={game.ask_to_start_over()}>
+    <button class.primary={@entry is not none} on.click={start_over.ask()}>
       "Start another morning"
     </button>
   </Report>
