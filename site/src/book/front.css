@@ -26,7 +26,7 @@ ul {
 li { position: relative; width: min(14rem, 50%); margin: 1.2rem 0 0 }
 
 /* The plank begins just above the vase's foot, and runs the width of the case. */
-li::before { content: ""; position: absolute; z-index: -1; inset: 0 -66rem; margin-top: calc(100% * 415 / 340 - 0.45rem); background: linear-gradient(#c58d55 0.9rem, var(--wood) 0, #98622f) }
+li::before { content: ""; position: absolute; z-index: -1; inset: 0 -66rem; margin-top: calc(100% * var(--frame-height) / var(--frame-width) - 0.45rem); background: linear-gradient(#c58d55 0.9rem, var(--wood) 0, #98622f) }
 
 .potter { display: grid; grid-template-columns: minmax(0, 1fr); justify-items: center; gap: 0; width: 100%; padding: 0; border: 0; background: none; outline-offset: -3px }
 svg { display: block; width: 100%; height: auto; overflow: visible }

@@ -1,16 +1,12 @@
 // The book's front, where the potters' vases stand side by side.
-import fnv
-import ../drawing/pot { Glaze, Pot }
+import ../drawing/frame { vase_frame }
+import ../drawing/pot { Pot }
 import ../noon/words
 import ../rules/book { Potter }
 import ./bookmark
+import ./colors { potter_glaze }
 import ./ledger
 import ./staggered { Staggered }
-
-const glazes: List<Glaze> = [:cobalt, :oxblood, :lagoon, :heather, :moss]
-
-// It goes by the name, so it stays the same as other potters come and go.
-pub fn glaze_of(potter: Potter) -> Glaze { glazes[Int(fnv.hash_32(potter.name)) % glazes.size] }
 
 pub view Front() {
   <main class="front">
@@ -23,7 +19,7 @@ pub view Front() {
       if ledger.potters.is_empty() {
         <p class="bare">"The book has no mornings. Sign it at noon to add one."</p>
       } else {
-        <ul>
+        <ul style.--frame-width={frame.width} style.--frame-height={frame.above_foot}>
           for i, potter in ledger.potters { <Exhibit potter={potter} place={i}/> }
         </ul>
       }
@@ -36,8 +32,8 @@ view Exhibit(potter: Potter, place: Int) {
 
   <li>
     <button class="plain potter" on.click={bookmark.open_potter(potter.name)}>
-      <svg viewBox="-170 -415 340 415" aria-hidden="true">
-        <Staggered place={place}><Pot vase={@vase} glaze={glaze_of(potter)}/></Staggered>
+      <svg viewBox={vase_frame()} aria-hidden="true">
+        <Staggered place={place}><Pot vase={@vase} glaze={potter_glaze(potter)}/></Staggered>
       </svg>
       <span class="tag">
         <bdi>{potter.name}</bdi>

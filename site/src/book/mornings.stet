@@ -1,5 +1,6 @@
 // A potter's mornings, newest first.
 import locale
+import ../drawing/frame { vase_frame }
 import ../drawing/paths { outline }
 import ../drawing/pot { Glaze, Pot }
 import ../noon/words
@@ -7,20 +8,15 @@ import ../rules/book { Entry, Potter }
 import ../rules/morning { Morning }
 import ../rules/queue { Length }
 import ./bookmark
+import ./colors { morning_color, potter_glaze }
 import ./corrections { Move, Remove }
-import ./front { glaze_of }
 import ./staggered { Staggered }
-
-const colors: List<Literal> = ["#ffd977", "#7fcfd0", "#f2957f", "#c9abe0", "#aad58c"]
-
-// A potter's first morning is number 1.
-pub fn color_of(number: Int) -> Literal { colors[(number - 1) % colors.size] }
 
 pub view Mornings(potter: Potter) {
   <ul class="mornings" tabindex="-1">
     for i, entry in potter.entries {
       // allow(old-index): A card only draws by its index, and makes its changes by the entry's id.
-      <Card entry={entry} place={i} number={potter.entries.size - i} glaze={glaze_of(potter)}/>
+      <Card entry={entry} place={i} number={potter.entries.size - i} glaze={potter_glaze(potter)}/>
     }
   </ul>
 }
@@ -30,12 +26,12 @@ view Card(entry: Entry, place: Int, number: Int, glaze: Glaze) {
 
   <li>
     <svg
-      viewBox="-170 -415 340 440"
+      viewBox={vase_frame(below_foot: 25)}
       role="img"
       aria-label="Its average vase, {words.centimeters(@vase.height)} tall"
     >
       <Staggered place={place}><Pot vase={@vase} glaze={glaze}/></Staggered>
-      <path class="line" d={outline(@vase)} stroke={color_of(number)}/>
+      <path class="line" d={outline(@vase)} stroke={morning_color(number)}/>
     </svg>
     <div class="about">
       <h3>"Morning {number}"</h3>

@@ -1,11 +1,12 @@
 // One potter's page of the book.
+import ../drawing/frame { vase_frame }
 import ../drawing/paths { outline }
 import ../drawing/pot { Pot }
 import ../noon/words
 import ../rules/book { Potter }
-import ./front { glaze_of }
+import ./colors { morning_color, potter_glaze }
 import ./lasting_habits { LastingHabits }
-import ./mornings { Mornings, color_of }
+import ./mornings { Mornings }
 
 pub view PotterPage(potter: Potter) {
   live vase = potter.vase()
@@ -23,15 +24,15 @@ pub view PotterPage(potter: Potter) {
       </div>
       <svg
         class="average"
-        viewBox="-170 -415 340 430"
+        viewBox={vase_frame(below_foot: 15)}
         role="img"
         aria-label="The potter's vase, with each morning's average outlined over it"
       >
         <rect x="-160" width="320" height="10" rx="5" fill="#a9703f"/>
-        <Pot vase={@vase} glaze={glaze_of(potter)}/>
+        <Pot vase={@vase} glaze={potter_glaze(potter)}/>
         <g stroke-width={if @count > 10 { "0.6" } else { "1.6" }}>
           for i, entry in potter.entries {
-            <path class="line" d={outline(entry.vase())} stroke={color_of(@count - i)}/>
+            <path class="line" d={outline(entry.vase())} stroke={morning_color(@count - i)}/>
           }
         </g>
       </svg>

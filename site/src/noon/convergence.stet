@@ -1,6 +1,7 @@
 // The families' outlines laid over each other, beside the vase that they average out to.
 import browser
 import icons { Icon }
+import ../drawing/frame { vase_frame }
 import ../drawing/paths { outline }
 import ../drawing/pot { Pot }
 import ../rules/habits { Drift }
@@ -10,7 +11,7 @@ import ../rules/vase { Vase }
 import ./postcard { postcard }
 import ./words
 
-const frame = "-170 -415 340 430"
+const view_box = vase_frame(below_foot: 15)
 const colors: List<Literal> = ["#b9432f", "#176a70", "#b07d12", "#73558a", "#4f7a36"]
 
 pub view Convergence(families: List<Family>, drifts: List<Drift>, ideal: Vase) {
@@ -40,7 +41,7 @@ pub view Convergence(families: List<Family>, drifts: List<Drift>, ideal: Vase) {
     <figure>
       <svg
         class="overlay"
-        viewBox={frame}
+        viewBox={view_box}
         role="img"
         aria-label="The families' outlines: {label(@shown)}"
       >
@@ -73,7 +74,7 @@ pub view Convergence(families: List<Family>, drifts: List<Drift>, ideal: Vase) {
       <button on.click={replay()}><Icon name={icons.play}/>"Watch them drift"</button>
     </div>
     <figure class="ideal">
-      <svg viewBox={frame} role="img" aria-label="The average of your last copies">
+      <svg viewBox={view_box} role="img" aria-label="The average of your last copies">
         <Pot vase={ideal} glaze={:mustard}/>
       </svg>
       <figcaption>

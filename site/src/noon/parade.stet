@@ -1,10 +1,11 @@
 // The vases in the order that they were shown, with an arrow from each to where its copy came back.
+import ../drawing/accents { Accent }
 import ../drawing/pot { Pot, glaze_at }
 import ../rules/morning { Morning }
 
 const spacing = 320
 const arrow_level = -430
-const colors: List<Literal> = ["#f2957f", "#7fcfd0", "#ffd977", "#c9abe0", "#aad58c"]
+const family_accents: List<Accent> = [:coral, :aqua, :gold, :lilac, :leaf]
 
 pub view Parade(morning: Morning) {
   <div class="parade">
@@ -24,7 +25,7 @@ pub view Parade(morning: Morning) {
           <Arrow
             from={family.links[i - 1].turn}
             to={family.links[i].turn}
-            color={colors[number % colors.size]}
+            color={family_accents[number % family_accents.size].color}
           />
         }
       }

@@ -1,5 +1,6 @@
 // A shelf for each family, with its vases in the order of their descent.
 import widgets/tabs
+import ../drawing/frame { vase_frame }
 import ../drawing/paths { outline }
 import ../drawing/pot { Glaze, Pot, glaze_at }
 import ../market/customers { customer_at }
@@ -9,6 +10,9 @@ import ../rules/morning { Family, Morning }
 import ../rules/vase { Vase }
 import ./calipers { Calipers }
 import ./words
+
+// The calipers stand further out than a shadow does.
+const frame_width = frame.width + 20
 
 pub view Shelves(morning: Morning, edit measure: Measure) {
   <tabs.Tabs
@@ -46,7 +50,7 @@ view Shelf(morning: Morning, family: Family, measure: Measure) {
       <Exhibit
         vase={family.original()}
         parent={none}
-        glaze={glaze_of(morning, family, 0)}
+        glaze={generation_glaze(morning, family, 0)}
         measure={measure}
       >
         "Original"
@@ -56,7 +60,7 @@ view Shelf(morning: Morning, family: Family, measure: Measure) {
         <Exhibit
           vase={link.made}
           parent={link.shown}
-          glaze={glaze_of(morning, family, generation + 1)}
+          glaze={generation_glaze(morning, family, generation + 1)}
           measure={measure}
         >
           "{morning.time_at(link.turn)} for {customer.called}"
@@ -67,13 +71,13 @@ view Shelf(morning: Morning, family: Family, measure: Measure) {
 }
 
 // A vase wears the glaze that it was shown in. The last copy never came back, so it's still clay.
-fn glaze_of(morning: Morning, family: Family, generation: Size) -> Glaze {
+fn generation_glaze(morning: Morning, family: Family, generation: Size) -> Glaze {
   family.links.get(generation).map(link => glaze_at(morning.arrival_at(link.turn))) else :wet_clay
 }
 
 view Exhibit(vase: Vase, parent: Vase?, glaze: Glaze, measure: Measure, children: view()) {
   <li>
-    <svg viewBox="-180 -415 360 415" aria-hidden="true">
+    <svg viewBox={vase_frame(across: frame_width)} aria-hidden="true">
       <Pot vase={vase} glaze={glaze}/>
       if parent is some(shown) { <path class="parent" d={outline(shown)}/> }
       <Calipers vase={vase} measure={measure}/>
@@ -88,7 +92,7 @@ view Strays(morning: Morning) {
     for stray in morning.strays() key stray.1.turn {
       (antique, link) = stray
       <figure>
-        <svg viewBox="-180 -415 360 425" aria-hidden="true">
+        <svg viewBox={vase_frame(below_foot: 10, across: frame_width)} aria-hidden="true">
           <Pot vase={link.made} glaze={:wet_clay}/>
           <path class="parent" d={outline(link.shown)}/>
         </svg>
