@@ -10,6 +10,7 @@
   --rule: #e0cfb2;
   --rust: #a8432a;
   --teal: #176a70;
+  --gold: #ffd977;
   --wood: #a9703f;
   --dark-wood: #744522;
   --card-shadow: 0 0.6rem 1.6rem -0.4rem #4a2a1450;
@@ -26,7 +27,18 @@ h1, h2, h3 { font-family: var(--font-heading); letter-spacing: -0.01em; text-wra
 .way-up { --way: var(--rust) }
 .way-down { --way: var(--teal) }
 
-/* Noon and the book have the same cards. */
+/* Noon and each page of the book have a dark banner, and then chapters. */
+.banner { display: grid; background: var(--ink); color: var(--linen) }
+.banner.centered { justify-items: center; gap: 1rem; text-align: center }
+.banner .eyebrow { color: var(--gold) }
+.banner h1 { margin: 0; font-size: clamp(2.2rem, 6vw, 3.8rem); font-style: italic; font-weight: 400; line-height: 1.05; outline: none }
+
+.chapter { max-width: 66rem; margin: 0 auto; padding: 3rem clamp(0.6rem, 3vw, 1.5rem) 0.5rem }
+.chapter:last-of-type { padding-bottom: 3.5rem }
+.chapter > h2 { margin: 0; font-size: clamp(1.7rem, 4vw, 2.2rem); font-weight: 400 }
+.chapter > h2 + p { max-width: 46rem; margin: 0.4rem 0 1.2rem; color: var(--faded-ink) }
+
+/* They have the same cards too. */
 .habits { display: grid; grid-template-columns: repeat(auto-fill, minmax(min(19rem, 100%), 1fr)); gap: 1rem }
 .habit { position: relative; display: flex; flex-direction: column; gap: 0.5rem; padding: 1.1rem; border: 1px solid var(--rule); border-radius: 0.8rem; background: var(--paper) }
 .habit h3 { margin: 0; color: var(--way); font-size: 1.4rem }

@@ -1,9 +1,7 @@
 .front { min-height: calc(100dvh - 3rem) }
-header { display: grid; justify-items: center; gap: 1rem; padding: 2.5rem 1rem; background: var(--ink); color: var(--linen); text-align: center }
-header .eyebrow { color: #ffd977 }
-h1 { margin: 0; font-size: clamp(2.2rem, 6vw, 3.8rem); font-style: italic; font-weight: 400; line-height: 1.05; outline: none }
+header { padding: 2.5rem 1rem }
 h1 + p { max-width: 32rem; margin: 0; font-size: 1.1rem }
-section { max-width: 66rem; margin: 0 auto; padding: clamp(1.2rem, 4vw, 2.5rem) clamp(0.6rem, 3vw, 1.5rem) }
+.front section.chapter { padding-block: clamp(1.2rem, 4vw, 2.5rem) }
 .bare { font: italic 1.5rem var(--font-heading); text-align: center }
 
 ul {
@@ -31,6 +29,6 @@ li::before { content: ""; position: absolute; z-index: -1; inset: 0 -66rem; marg
 .potter { display: grid; grid-template-columns: minmax(0, 1fr); justify-items: center; gap: 0; width: 100%; padding: 0; border: 0; background: none; outline-offset: -3px }
 svg { display: block; width: 100%; height: auto; overflow: visible }
 .tag { display: grid; max-width: calc(100% - 0.8rem); margin-block: 1.1rem 0.7rem; padding: 0.3rem 0.7rem; border-radius: 0.25rem; background: var(--paper); line-height: 1.25; text-align: center; white-space: pre-wrap; overflow-wrap: anywhere }
-.potter:hover .tag, .potter:focus-visible .tag { background: #ffd977 }
+.potter:hover .tag, .potter:focus-visible .tag { background: var(--gold) }
 .tag bdi { font: italic 1.25rem var(--font-heading) }
 .tag small { color: var(--faded-ink); font-size: 0.75rem }

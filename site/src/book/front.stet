@@ -10,12 +10,12 @@ import ./staggered { Staggered }
 
 pub view Front() {
   <main class="front">
-    <header>
+    <header class="banner centered">
       <p class="eyebrow">"Kept under the counter"</p>
       <h1 tabindex="-1" autofocus>"The stall's book"</h1>
       <p>"The vase that each potter remembers: the average of all their families' last copies."</p>
     </header>
-    <section>
+    <section class="chapter">
       if ledger.potters.is_empty() {
         <p class="bare">"The book has no mornings. Sign it at noon to add one."</p>
       } else {

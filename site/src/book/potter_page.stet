@@ -13,7 +13,7 @@ pub view PotterPage(potter: Potter) {
   live count = potter.entries.size
 
   <main>
-    <header>
+    <header class="banner">
       <div>
         <p class="eyebrow">"The stall's book · {@count.with_noun("morning", "mornings")}"</p>
         <h1 tabindex="-1" autofocus><bdi>{potter.name}</bdi></h1>
@@ -37,7 +37,7 @@ pub view PotterPage(potter: Potter) {
         </g>
       </svg>
     </header>
-    <section>
+    <section class="chapter">
       <h2>"Lasting habits"</h2>
       <p>
         "A habit lasts if more than half of all the families went that way, and they number at "
@@ -45,7 +45,7 @@ pub view PotterPage(potter: Potter) {
       </p>
       <LastingHabits potter={potter}/>
     </section>
-    <section>
+    <section class="chapter">
       <h2>"Mornings"</h2>
       <p>"The newest comes first. Each has the average of its own families' last copies."</p>
       <Mornings potter={potter}/>

@@ -26,7 +26,7 @@ header {
 h1 { margin: 0; font-size: 1.15rem; font-style: italic; font-weight: 400 }
 header button { justify-self: end; width: auto; padding-block: 0.5rem; font-size: 0.875rem; text-decoration: underline; text-underline-offset: 3px }
 .progress { margin: 0; font-size: 0.9rem }
-.progress b { margin-inline-end: 0.5rem; color: #ffd977; font-size: 1.1rem }
+.progress b { margin-inline-end: 0.5rem; color: var(--gold); font-size: 1.1rem }
 
 /* The wheel's pointer sums need its drawing to fill its box, so the box keeps the frame's shape.
    It's never taller than the window. */

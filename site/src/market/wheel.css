@@ -3,7 +3,7 @@
 
 /* The handles show the focus, since it's they that the keys move. */
 .wheel:focus { outline: none }
-.wheel:focus-visible .handle circle { fill: #ffd977; stroke-width: 2.4 }
+.wheel:focus-visible .handle circle { fill: var(--gold); stroke-width: 2.4 }
 
 .handle { fill: none; stroke: var(--ink); stroke-width: 1.6; stroke-linecap: round; stroke-linejoin: round }
 .handle circle { fill: var(--paper) }

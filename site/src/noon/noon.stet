@@ -48,7 +48,7 @@ pub view Report(morning: Morning, entry: Entry?, caption: view(), children: view
   }
 
   <main class="noon">
-    <header>
+    <header class="banner centered">
       <p class="eyebrow">caption()</p>
       <h1 tabindex="-1" autofocus>"You've been copying yourself."</h1>
       <p class="secret">
@@ -57,12 +57,12 @@ pub view Report(morning: Morning, entry: Entry?, caption: view(), children: view
       </p>
       <Parade morning={morning}/>
     </header>
-    <section id="shelves">
+    <section class="chapter" id="shelves">
       <h2>"The family trees"</h2>
       <p>"Each vase is your memory of the one to its left, whose outline is dashed over it."</p>
       <Shelves morning={morning} measure={edit @measure}/>
     </section>
-    <section>
+    <section class="chapter">
       <h2>"Your habits"</h2>
       <p>
         "One family can wander by chance. It's only a habit if most of them drifted the same way."
@@ -75,7 +75,7 @@ pub view Report(morning: Morning, entry: Entry?, caption: view(), children: view
       />
     </section>
     if ideal_of(@families) is some(ideal) {
-      <section>
+      <section class="chapter">
         <h2>"The vase you remember"</h2>
         <p>
           "Memory fills its gaps with what it expects a vase to be. "
@@ -84,7 +84,7 @@ pub view Report(morning: Morning, entry: Entry?, caption: view(), children: view
         <Convergence families={@families} drifts={@drifts} ideal={ideal}/>
       </section>
     }
-    <footer>
+    <footer class="banner centered">
       <Signature morning={morning} entry={entry}/>
       children()
     </footer>
