@@ -13,7 +13,7 @@ import ./saved_morning
 import ./saved_visit
 import ./visit
 
-// Nothing else may write to storage: not to the morning, its clay or its look, and not to the book.
+// Only these may write to storage. They save the morning, its clay, its look and the book.
 claim never uses Storage.set except [
   saved_morning.replace,
   saved_visit.keep_clay,

@@ -18,6 +18,7 @@ pub fn open_stall(length: Length) {
 }
 
 pub fn hand_over() {
+  // A second press mustn't cut the thanks short.
   if visit.phase == :thanking { return }
 
   seen = saved_morning.today else return

@@ -6,8 +6,7 @@ import ./book/ledger
 import ./game
 import ./rules/morning { Morning }
 
-// Pages from before visits had checksums save just the morning, so `is_older_save` is true of
-// theirs.
+// Pages from before visits had checksums didn't write `is_older_save`, so it reads as true.
 data Saved { morning: Morning? = none, is_older_save: Bool = true }
 Saved is Json
 

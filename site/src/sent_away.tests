@@ -16,12 +16,12 @@ const missed_it = "I missed it"
 
 fn is_back(tab: BrowserTab) -> Bool { tab.has_text(css(".speech"), "I'm back") }
 
-data Visit { customer: Text, is_back: Bool, seen: Sight, made: Vase }
+data Sale { customer: Text, is_back: Bool, seen: Sight, made: Vase }
 
 // Each copy differs from the others.
-fn serve(tab: BrowserTab, count: Size) -> List<Visit> {
+fn serve(tab: BrowserTab, count: Size) -> List<Sale> {
   List.filled_by(count, i => {
-    Visit {
+    Sale {
       customer: customer_in(tab),
       is_back: is_back(tab),
       seen: take_a_look(tab),
@@ -33,19 +33,19 @@ fn serve(tab: BrowserTab, count: Size) -> List<Visit> {
   })
 }
 
-// The parade has these visits in order, and each shelf has its own with their glazes and customers.
-fn expect_noon_of(tab: BrowserTab, visits: [Visit]) {
+// The parade has these sales in order, and each shelf has its own with their glazes and customers.
+fn expect_noon_of(tab: BrowserTab, sales: [Sale]) {
   expect tab.has_text(css(".secret"), "6 of the 12 vases") and tab.count(css(".parade .pot")) == 12
-  for turn, visit in visits { expect sight_of(tab, "#parade-{turn}") == visit.seen }
+  for turn, sale in sales { expect sight_of(tab, "#parade-{turn}") == sale.seen }
   expect tab.count(css(".shelf")) == 3 and tab.count(css(".shelf li")) == 12
   for family in ["pear", "moon", "krater"] {
     for place in 1..=3 {
       made = "#shelf-{family} li:nth-child({place + 1})"
       vase = sight_of(tab, made).vase
-      turn = visits.find_where(visit => visit.made == vase) else panic("nobody was given that")
-      expect sight_of(tab, "#shelf-{family} li:nth-child({place})") == visits[turn].seen
+      turn = sales.find_where(sale => sale.made == vase) else panic("nobody was given that")
+      expect sight_of(tab, "#shelf-{family} li:nth-child({place})") == sales[turn].seen
       expect text_of(tab, "{made} small")
-        == "{8 + turn / 3}:{(turn % 3 * 20).zero_pad(2)} for {visits[turn].customer}"
+        == "{8 + turn / 3}:{(turn % 3 * 20).zero_pad(2)} for {sales[turn].customer}"
     }
   }
 }
@@ -72,13 +72,13 @@ test "the customer comes back once, with the same vase and glaze, and noon count
   tab = open_morning(thistle_first())
   thistle = take_a_look(tab)
   tab.click(missed_it)
-  visits = serve(tab, 12)
-  [back] = visits.filter(visit => visit.is_back) else panic("just one customer comes back")
+  sales = serve(tab, 12)
+  [back] = sales.filter(sale => sale.is_back) else panic("just one customer comes back")
   expect back.customer == "Odile"
     and back.seen == thistle
     and thistle.vase == Antique.thistle.vase()
-  expect Set.of(visits.map(visit => visit.customer)).size == 12
-  expect_noon_of(tab, visits)
+  expect Set.of(sales.map(sale => sale.customer)).size == 12
+  expect_noon_of(tab, sales)
   expect tab.texts(css(".strays figcaption")) == ["Thistle", "Decanter", "Plum vase"]
   expect sight_of(tab, ".strays figure:first-of-type").vase == back.made
 }
@@ -87,9 +87,9 @@ test "the last customer but one comes back last, with the same copy of the playe
   tab = open_morning(morning_after(10, thistle_first()))
   krater = take_a_look(tab)
   tab.click(missed_it)
-  visits = serve(tab, 2)
-  expect visits.map(visit => (visit.customer, visit.is_back)) == [("Idris", false), ("Greta", true)]
-  expect visits[1].seen == krater and krater.vase == cylinder(2007, 500)
+  sales = serve(tab, 2)
+  expect sales.map(sale => (sale.customer, sale.is_back)) == [("Idris", false), ("Greta", true)]
+  expect sales[1].seen == krater and krater.vase == cylinder(2007, 500)
 }
 
 test "the button is only at the wheel, and works only on untouched clay, by keyboard too" {
@@ -176,7 +176,7 @@ test "a customer is sent away and comes back even if that couldn't be saved" {
   tab.set_storage_full(true)
   take_a_look(tab)
   tab.click(missed_it)
-  expect serve(tab, 3).map(visit => visit.customer) == ["Kwame", "Mei", "Odile"]
+  expect serve(tab, 3).map(sale => sale.customer) == ["Kwame", "Mei", "Odile"]
 }
 
 test "noon and the book show a morning as it was served, with the glazes that were seen" {
@@ -184,10 +184,10 @@ test "noon and the book show a morning as it was served, with the glazes that we
   var morning = thistle_first()
   expect morning.send_away()
   tab = open_morning(morning)
-  visits = serve(tab, 12)
-  expect visits[..4].map(visit => visit.customer) == ["Kwame", "Mei", "Odile", "Anselm"]
-  expect visits.filter(visit => visit.is_back) == [visits[2]]
-  expect_noon_of(tab, visits)
+  sales = serve(tab, 12)
+  expect sales[..4].map(sale => sale.customer) == ["Kwame", "Mei", "Odile", "Anselm"]
+  expect sales.filter(sale => sale.is_back) == [sales[2]]
+  expect_noon_of(tab, sales)
 
   sign_as(tab, "Kiln")
   tab.click("Start another morning")
@@ -195,7 +195,7 @@ test "noon and the book show a morning as it was served, with the glazes that we
   for button in ["Open the book", "Open it"] { tab.click(button) }
   turn_to(tab, "Kiln")
   open_noon(tab, 1)
-  expect_noon_of(tab, visits)
+  expect_noon_of(tab, sales)
 }
 
 test "another tab follows to the new customer, and has no second chance" {
